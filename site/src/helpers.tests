@@ -1,0 +1,25 @@
+// What the tests of the rules share.
+import random
+import ./court { Square }
+import ./diagram
+import ./position { Habit, Player, Position }
+
+pub fn drawn(text: Str) -> Position { diagram.parse(text) else panic("the diagram has a mistake") }
+
+// A generated Position seldom has many players, so tests generate these instead.
+pub data Seed { number: u32 }
+
+// Five on five in a corner of the court, where players often block and screen each other.
+pub fn crowded(seed: Seed) -> Position {
+  var rng = random.new(seed.number)
+  var players = List<Player>()
+  for who, spot in rng.sample(List.filled_by(30, i => i), 10) {
+    players.push(Player {
+      role: if who < 4 { :teammate } else if who == 4 { :shooter } else { :defender },
+      habit: Habit.all[rng.below(3)],
+      square: Square { column: spot % 6, row: spot / 6 },
+    })
+  }
+
+  Position.of(players, 0) else panic("the squares all differ")
+}

@@ -1,0 +1,144 @@
+// A frozen moment of a play, and what a glance does to it.
+import ./court { Direction, Square }
+
+pub type Role = teammate | shooter | defender
+
+// A rookie follows every glance that he sees, and a veteran goes against it. A sophomore follows
+// one, and is a veteran from then on.
+pub type Habit = rookie | sophomore | veteran
+
+pub data Player { role: Role, habit: Habit, square: Square }
+
+// A player keeps his place in the list for the whole play, so his index says who he is.
+pub type Position { pub readonly players: List<Player>, pub readonly passer: Int }
+  // No two players share a square.
+  claim every i in 0..@players.size {
+    every j in 0..@players.size { i == j or @players[i].square != @players[j].square }
+  }
+  // One of our own players has the ball.
+  claim 0 <= @passer < @players.size and @players[@passer].role != :defender
+
+// This is none if two players share a square, or the passer isn't one of ours.
+pub fn Position.of(players: [Player], passer: Int) -> Position? {
+  if not 0 <= passer < players.size or players[passer].role == :defender { return none }
+  for i in 0..players.size {
+    for j in 0..i {
+      if players[i].square == players[j].square { return none }
+    }
+  }
+
+  Position { players, passer }
+}
+
+pub fn Position.ball(self) -> Square { @players[@passer].square }
+
+pub fn Position.is_taken(self, square: Square) -> Bool {
+  @players.any(player => player.square == square)
+}
+
+// Whether another player stands between this square and the passer.
+pub fn Position.is_screened(self, square: Square) -> Bool {
+  @players.any(player => player.square.is_between(@ball(), square))
+}
+
+// Whether the passer's face can be seen from this square while he looks that way.
+pub fn Position.shows_face(self, look: Direction, square: Square) -> Bool {
+  square != @ball() and @ball().has_in_front(look, square) and not @is_screened(square)
+}
+
+// The way that a player tries to step. All that it's told is his habit and the glance that he saw,
+// if he saw one, so it can't depend on anything else.
+pub fn reaction(habit: Habit, seen: Direction?) -> Direction? {
+  look = try seen
+  if habit == :veteran { look.opposite() } else { look }
+}
+
+pub fn Position.reaction_of(self, player: Player, look: Direction) -> Direction? {
+  reaction(player.habit, if @shows_face(look, player.square) { look } else { none })
+}
+
+// The square that a player tries to step to, if he reacts and there's court there.
+fn Position.target_of(self, player: Player, look: Direction) -> Square? {
+  player.square.neighbor(try @reaction_of(player, look))
+}
+
+// Everyone steps at once. So a player stays put if someone is standing on the square that he wants,
+// or if someone else wants it too, and it never matters who comes first in the list.
+fn Position.landing(self, targets: [Square?], who: Int) -> Square {
+  here = @players[who].square
+  target = targets[who] else return here
+  for other in 0..@players.size {
+    if @players[other].square == target { return here }
+    if other != who and targets[other] == target { return here }
+  }
+
+  target
+}
+
+fn Position.habit_after(self, player: Player, look: Direction) -> Habit {
+  has_learned = player.habit == :sophomore and @shows_face(look, player.square)
+  if has_learned { :veteran } else { player.habit }
+}
+
+// Where everyone stands once the passer has looked that way.
+pub fn Position.after_glance(self, look: Direction) -> Position {
+  claim result.passer == @passer and result.ball() == @ball()
+  claim result.players.size == @players.size
+  claim every who in 0..@players.size { follows_rules(self, look, who, result.players[who]) }
+
+  // Nobody jumps, changes sides, or is affected by a glance that he couldn't see.
+  claim every who in 0..@players.size {
+    (before, after) = (@players[who], result.players[who])
+    before.square.distance(after.square) <= 1
+      and before.role == after.role
+      and (@shows_face(look, before.square) or after == before)
+  }
+
+  targets = @players.map(player => @target_of(player, look))
+  players = List.filled_by(@players.size, who => Player {
+    role: @players[who].role,
+    habit: @habit_after(@players[who], look),
+    square: @landing(targets, who),
+  })
+
+  Position { players, passer: @passer }
+}
+
+// The rest of this file states the rule of the glance for the prover, and is never run.
+
+// The column and row that a player wants, which may be off the court.
+spec fn wish(position: Position, look: Direction, who: Int) -> (Int, Int) {
+  player = position.players[who]
+  way = if not position.shows_face(look, player.square) {
+    0
+  } else if player.habit == :veteran {
+    -1
+  } else {
+    1
+  }
+
+  (player.square.column + way * look.dx, player.square.row + way * look.dy)
+}
+
+spec fn has_room(position: Position, look: Direction, who: Int) -> Bool {
+  (column, row) = wish(position, look, who)
+  0 <= column < court.columns
+    and 0 <= row < court.rows
+    and every other in 0..position.players.size {
+      square = position.players[other].square
+      (square.column, square.row) != (column, row)
+        and (other == who or wish(position, look, other) != (column, row))
+    }
+}
+
+spec fn follows_rules(position: Position, look: Direction, who: Int, after: Player) -> Bool {
+  before = position.players[who]
+  has_stepped_right = if has_room(position, look, who) {
+    (after.square.column, after.square.row) == wish(position, look, who)
+  } else {
+    after.square == before.square
+  }
+
+  has_learned = before.habit == :sophomore and position.shows_face(look, before.square)
+  has_stepped_right and after.habit == if has_learned { Habit.veteran } else { before.habit }
+}

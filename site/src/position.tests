@@ -1,0 +1,65 @@
+import ./helpers { Seed, crowded, drawn }
+
+// Compares two pictures of a position, whose players may be numbered differently.
+fn looks_like(position: Position, diagram: Str) -> Bool {
+  expected = drawn(diagram)
+  position.players.size == expected.players.size
+    and position.players.all(player => expected.players.has(player))
+}
+
+test "rookies on both teams follow a glance, and veterans go against it" {
+  before = drawn("""
+    .. Xr .. .. Xv ..
+    .. Or .. .. .. ..
+    .. Ov .. .. Br ..
+    """)
+  expect looks_like(before.after_glance(:left), """
+    Xr .. .. .. .. Xv
+    Or .. .. .. .. ..
+    .. .. Ov .. Br ..
+    """)
+}
+
+test "a player behind the passer's head doesn't move or learn" {
+  before = drawn(".. Br .. Xr\n.. .. Xs ..")
+  expect before.after_glance(:left) == before
+}
+
+test "a player who's screened doesn't move, even at an odd angle" {
+  before = drawn("""
+    Br .. Xr .. Or ..
+    .. .. Or .. .. ..
+    .. .. .. .. Xr ..
+    """)
+  expect looks_like(before.after_glance(:right), """
+    Br .. .. Xr Or ..
+    .. .. .. Or .. ..
+    .. .. .. .. Xr ..
+    """)
+}
+
+test "a sophomore is fooled once, and then steps the other way" {
+  once = drawn("Br .. Xs ..").after_glance(:right)
+  expect looks_like(once, "Br .. .. Xv")
+  expect looks_like(once.after_glance(:right), "Br .. Xv ..")
+}
+
+test "two players who want one square both stay put" {
+  before = drawn("Br .. .. ..\n.. Xr .. Ov")
+  expect before.after_glance(:right) == before
+}
+
+test "nobody steps onto a square that's being left, or onto the passer's" {
+  expect looks_like(drawn("Br Xv ..\nXr Or ..").after_glance(:right), "Br Xv ..\nXr .. Or")
+}
+
+test "nobody steps off the court" {
+  before = drawn("Xr ..\n.. Br")
+  expect before.after_glance(:up) == before
+}
+
+test "the order of the players makes no difference" (seed: Seed, look: Direction) {
+  position = crowded(seed)
+  reversed = Position.of(position.players.reversed(), 9) else panic("it's the same position")
+  expect reversed.after_glance(look).players.reversed() == position.after_glance(look).players
+}

@@ -1,4 +1,4 @@
-// A frozen moment of a play, and what a glance does to it.
+// A frozen moment of a play, what a glance does to it, and where a pass goes.
 import ./court { Direction, Square }
 
 pub type Role = teammate | shooter | defender
@@ -102,6 +102,63 @@ pub fn Position.after_glance(self, look: Direction) -> Position {
   })
 
   Position { players, passer: @passer }
+}
+
+// Who takes a pass that's thrown that way, on either team. It's none if the ball goes out.
+pub fn Position.first_on_line(self, throw: Direction) -> Int? {
+  spec ball = @ball()
+  claim (result is none) == every player in @players { not ball.has_on_line(throw, player.square) }
+  claim if result is some(who) {
+    0 <= who < @players.size and ball.has_on_line(throw, @players[who].square)
+  }
+
+  claim if result is some(who) {
+    every player in @players {
+      if ball.has_on_line(throw, player.square) {
+        ball.distance(@players[who].square) <= ball.distance(player.square)
+      }
+    }
+  }
+
+  var first: Int? = none
+  for who, player in @players {
+    if not @ball().has_on_line(throw, player.square) { continue }
+    is_nearer = first is not some(nearest)
+      or @ball().distance(player.square) < @ball().distance(@players[nearest].square)
+    if is_nearer { first = who }
+  }
+
+  first
+}
+
+// The same position with the ball in someone else's hands, or none if he's a defender.
+pub fn Position.caught_by(self, who: Int) -> Position? {
+  require 0 <= who < @players.size
+
+  if @players[who].role == :defender { return none }
+  Position { players: @players, passer: who }
+}
+
+// A defender guards the eight squares around him.
+pub fn Player.guards(self, square: Square) -> Bool {
+  @role == :defender and @square.distance(square) <= 1
+}
+
+pub fn Position.is_open(self, square: Square) -> Bool {
+  not @players.any(player => player.guards(square))
+}
+
+// The goal of every play is to leave the shooter open with the ball.
+pub fn Position.is_won(self) -> Bool {
+  spec holder = @players[@passer]
+  claim result
+    == (holder.role == :shooter and every other in @players {
+      other.role != :defender
+        or (other.square.column - holder.square.column).abs() >= 2
+        or (other.square.row - holder.square.row).abs() >= 2
+    })
+
+  @players[@passer].role == :shooter and @is_open(@ball())
 }
 
 // The rest of this file states the rule of the glance for the prover, and is never run.

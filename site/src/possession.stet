@@ -1,0 +1,56 @@
+// One attempt at a play: the passes so far, and how things stand.
+import ./pass { Move, Pass }
+import ./position { Position }
+
+pub const clock = 4
+
+pub type Status = live | scored | stolen | out_of_bounds | out_of_time
+
+pub type Possession { pub readonly start: Position, pub readonly passes: List<Pass> }
+  // The clock allows four passes.
+  claim @passes.size <= 4
+  // Each pass starts where the last one ended, and none follows a turnover or an open shot.
+  claim if @passes.size > 0 { @passes[0].before == @start }
+  claim every i in 1..@passes.size { @passes[i - 1].after() == @passes[i].before }
+  claim every pass in @passes { not pass.before.is_won() }
+
+pub fn Possession.new(start: Position) -> Possession { Possession { start, passes: [] } }
+
+pub fn Possession.passes_left(self) -> Int { clock - @passes.size }
+
+pub fn Possession.moves(self) -> List<Move> { @passes.map(pass => pass.move) }
+
+// Where things stand now, or none if the ball has been lost.
+pub fn Possession.position(self) -> Position? {
+  last = @passes.last() else return @start
+  last.after()
+}
+
+pub fn Possession.status(self) -> Status {
+  claim (result == :scored) == (@position() is some(now) and now.is_won())
+
+  now = @position() else {
+    is_stolen = @passes.last() is some(last) and last.taker is not none
+    return if is_stolen { :stolen } else { :out_of_bounds }
+  }
+
+  if now.is_won() { :scored } else if @passes_left() == 0 { :out_of_time } else { :live }
+}
+
+// Returns false, and does nothing, if the possession is over.
+pub fn Possession.make(edit self, move: Move) -> Bool {
+  claim result == (old @status() == :live)
+  claim if result { @moves() == old @moves() + [move] } else { identical(self, old self) }
+
+  if @status() != :live { return false }
+  now = @position() else return false
+  @passes.push(Pass(now, move))
+  true
+}
+
+// Takes back every pass after the first `count`.
+pub fn Possession.rewind_to(edit self, count: Size) {
+  claim @start == old @start and @passes == (old @passes)[..min(count, old @passes.size)]
+
+  @passes.truncate(count)
+}

@@ -1,0 +1,22 @@
+// A puzzle. The page only ever sets up a Play, and there's no Play without a solution.
+import ./pass { Move }
+import ./position { Position }
+import ./possession { clock }
+import ./solver { can_win, solve, wins }
+
+pub type Play { pub readonly start: Position, pub readonly solution: List<Move> }
+  claim 1 <= @solution.size <= 4 and wins(@start, @solution)
+  // No solution is shorter.
+  claim not can_win(@start, @solution.size - 1)
+
+// This is none if the position can't be won in time, or is won already.
+pub fn Play.of(start: Position) -> Play? {
+  claim (result is not none) == (can_win(start, 4) and not start.is_won())
+  claim if result is some(play) { play.start == start }
+
+  solution = try solve(start, clock)
+  if solution.is_empty() { none } else { Play { start, solution } }
+}
+
+// The fewest passes that will do.
+pub fn Play.par(self) -> Size { @solution.size }

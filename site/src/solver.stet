@@ -1,0 +1,61 @@
+// Finds the shortest way to leave the shooter open with the ball.
+import ./court { Direction }
+import ./pass { Move, Pass }
+import ./position { Position }
+
+// Whether these moves keep the ball, and free the shooter on the last of them and not before.
+pub spec fn wins(position: Position, moves: [Move]) -> Bool {
+  first = moves.first() else return position.is_won()
+  not position.is_won() and Pass(position, first).after() is some(next) and wins(next, moves[1..])
+}
+
+// Whether any list of at most this many moves wins.
+pub spec fn can_win(position: Position, passes: Int) -> Bool {
+  any moves: List<Move> { moves.size <= passes and wins(position, moves) }
+}
+
+// No solution begins with one of the first `tried` moves, in the order that `search` tries them.
+spec fn is_ruled_out(position: Position, passes: Int, tried: Int) -> Bool {
+  every moves: List<Move> {
+    if 1 <= moves.size <= passes and 8 * Int(moves[0].look) + Int(moves[0].throw) < tried {
+      not wins(position, moves)
+    }
+  }
+}
+
+fn search(position: Position, passes: Size) -> List<Move>? {
+  claim if result is none { not can_win(position, passes) }
+  claim if result is some(moves) { moves.size <= passes and wins(position, moves) }
+
+  if position.is_won() { return some([]) }
+  if passes == 0 { return none }
+  for i, look in Direction.all {
+    invariant is_ruled_out(position, passes, 8 * i)
+
+    stepped = position.after_glance(look)
+    for j, throw in Direction.all {
+      invariant is_ruled_out(position, passes, 8 * i + j)
+
+      move = Move.of(look, throw) else continue
+      taker = stepped.first_on_line(throw) else continue
+      next = stepped.caught_by(taker) else continue
+      if search(next, passes - 1) is some(rest) { return [move] + rest }
+    }
+  }
+
+  none
+}
+
+// A shortest solution, or none if there's none with this many passes.
+pub fn solve(position: Position, passes: Size) -> List<Move>? {
+  claim if result is none { not can_win(position, passes) }
+  claim if result is some(moves) {
+    moves.size <= passes and wins(position, moves) and not can_win(position, moves.size - 1)
+  }
+
+  for limit in 0..=passes {
+    if search(position, limit) is some(moves) { return moves }
+  }
+
+  none
+}

@@ -1,0 +1,22 @@
+import ./possession { Possession }
+
+// These were worked out by a separate program, which shares no code with the solver.
+test "each play needs the number of passes that it was designed for" {
+  pars = chapters.map(chapter => chapter.entries.map(entry => "{entry.play.par()}").join(""))
+  expect pars == ["111233", "122234", "223334", "334444"]
+}
+
+test "each play's solution scores in a real possession" {
+  for entry in entries {
+    var possession = Possession(entry.play.start)
+    for move in entry.play.solution { expect possession.make(move) }
+    expect possession.status() == :scored
+  }
+}
+
+test "each play has one shooter, and its own name, under which its stars are saved" {
+  for entry in entries {
+    expect entry.play.start.players.count(player => player.role == :shooter) == 1
+    expect entries.count(other => other.name == entry.name) == 1
+  }
+}

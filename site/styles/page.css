@@ -1,0 +1,40 @@
+/* The frame of the page. */
+body { margin: 0; background: var(--night) }
+
+.app {
+  min-height: 100dvh;
+  color: var(--chalk);
+  background: radial-gradient(120% 70% at 40% 0, #232a55, var(--night) 70%);
+
+  /* The court is as large as the window's height allows. */
+  --court-width: clamp(26rem, (100dvh - 8.75rem) * 960 / 850, 62rem);
+  --side-width: 21rem;
+}
+
+.masthead, .app > main {
+  box-sizing: border-box;
+  max-width: calc(var(--court-width) + var(--side-width) + 3.5rem);
+  margin: 0 auto;
+  padding: 0 1rem;
+}
+
+.masthead { display: flex; align-items: center; gap: 0.25rem; height: 3.75rem }
+
+.masthead h1 {
+  margin: 0 auto 0 0;
+  color: var(--throw);
+  font: italic 800 1.9rem/1 var(--font-heading);
+  text-transform: uppercase;
+  white-space: nowrap;
+}
+
+.masthead h1 span { color: var(--look) }
+
+.app > main {
+  display: grid;
+  grid-template-columns: minmax(0, 1fr) var(--side-width);
+  gap: 0.75rem 1.5rem;
+}
+
+.stage { position: relative; overflow: hidden; border-radius: 14px; box-shadow: 0 1rem 3rem #0008 }
+.stage > svg { display: block; width: 100%; user-select: none }

@@ -1,0 +1,47 @@
+/* The arena. */
+.stands { fill: #090b18 }
+.tier-0 { filter: brightness(0.35) }
+.tier-1 { filter: brightness(0.5) }
+.tier-2 { filter: brightness(0.68) }
+.shirt-0 .shirt { fill: var(--ours) }
+.shirt-1 .shirt { fill: #6f9bff }
+.shirt-2 .shirt { fill: var(--look) }
+.shirt-3 .shirt { fill: #d9dcf0 }
+.apron { fill: #1d2a63 }
+.wood { fill: #f0cb96 }
+.dark-wood { fill: #e4b678 }
+.seam { fill: none; stroke: #a8743426 }
+.paint { fill: #c9702a; opacity: 0.25 }
+.markings { fill: none; stroke: #fffaf0; stroke-width: 5; opacity: 0.85 }
+.labels text { fill: #aab6ee; font: 700 18px var(--font-sans); text-anchor: middle }
+.backboard rect { fill: #2c3a72e6; stroke: var(--chalk); stroke-width: 5 }
+.backboard path { fill: none; stroke: var(--chalk); stroke-width: 4 }
+.mesh { fill: none; stroke: #fff; stroke-width: 2.5; stroke-linecap: round }
+.rim { stroke: #ff6a1f; stroke-width: 7; stroke-linecap: round }
+
+/* The players. */
+.skin-0 { --skin: #a5683f }
+.skin-1 { --skin: #eab48c }
+.skin-2 { --skin: #7a4a2c }
+.skin-3 { --skin: #c98d5c }
+.teammate, .shooter { --team: var(--ours) }
+.defender { --team: var(--theirs) }
+.figure { stroke-linecap: round; stroke-linejoin: round }
+.skin { fill: var(--skin) }
+.head, .jersey, .beard, .headband { stroke: var(--ink); stroke-width: 2 }
+.footing { fill: var(--team); opacity: 0.35 }
+.shooter .footing { fill: var(--look); stroke: #9a6500; stroke-width: 2.5; opacity: 1 }
+.limb { fill: none; stroke: color-mix(in srgb, var(--skin) 80%, #4a1c00); stroke-width: 8 }
+.shoes { stroke: var(--ink); stroke-width: 8 }
+.jersey { fill: var(--team) }
+.emblem { fill: none; stroke: #fff; stroke-width: 4 }
+.shooter .emblem { fill: var(--look); stroke: none }
+.hair, .pupils { fill: var(--ink) }
+.headband { fill: #3ff08a }
+.beard { fill: #f1f1f4 }
+.brows { stroke: #55556a; stroke-width: 4 }
+.eye { fill: #fff; stroke: var(--ink); stroke-width: 1.2 }
+.mouth { fill: none; stroke: var(--ink); stroke-width: 2.4 }
+.face, .pupils { transition: translate 0.12s }
+.ball circle { fill: #f57c1f; stroke: #3a1a08; stroke-width: 2.5 }
+.ball path { fill: none; stroke: #3a1a08; stroke-width: 1.8 }

@@ -1,4 +1,5 @@
-import ./playbook
+import ./bench { Bench, Scoreboard }
+import ./game
 import ./scene
 import ./stage { Stage }
 
@@ -8,7 +9,9 @@ view Page() {
       <h1><span>"Look Left,"</span>" Pass Right"</h1>
     </header>
     <main>
-      <Stage scene={scene.still(playbook.entries[18].play.start, none)}/>
+      <Scoreboard/>
+      <Stage scene={scene.still(game.position, game.shown_look)}/>
+      <Bench/>
     </main>
   </div>
 }

@@ -1,10 +1,76 @@
-import test_tabs { css, open_tab, role }
+import test_tabs { css, open_tab }
+import ./page_helpers { clock, coach, make_move, place_of, play_by_play }
 
 with test_tabs
 
-test "each player is drawn on his square" {
+test "the first play is drawn with four passes on the clock" {
   tab = open_tab("/")
-  expect tab.count(css(".figure")) == 10
-  shooter = role(:img, "rookie shooter on E6")
-  expect tab.attribute(shooter, "transform") == "translate(450.0 550.0)"
+  expect tab.count(css("#court .figure")) == 5
+  expect place_of(tab, "rookie shooter on H3") == "translate(750.0 250.0)"
+  expect clock(tab) == "4 passes left"
+  expect tab.is_disabled("Undo")
+}
+
+test "the coach's tip wins the first play, and fools a teammate on the way" {
+  tab = open_tab("/")
+  make_move(tab, "up-left", "up-right")
+  expect play_by_play(tab) == ["Look ↖ Pass ↗ Shooter open on H3"]
+  expect place_of(tab, "rookie teammate on B3") == "translate(150.0 250.0)"
+  expect place_of(tab, "rookie defender on E4") == "translate(450.0 350.0)"
+  expect clock(tab) == "3 passes left"
+}
+
+test "a pass needs a look, and a different direction" {
+  tab = open_tab("/")
+  tab.click("Pass up")
+  expect coach(tab) == "Choose where to look first."
+  make_move(tab, "up", "up")
+  expect coach(tab) == "Never throw where you look. Pick another direction."
+  expect clock(tab) == "4 passes left"
+}
+
+test "a steal is explained, and can be taken back" {
+  tab = open_tab("/")
+  make_move(tab, "left", "up-right")
+  expect play_by_play(tab) == ["Look ← Pass ↗ Stolen on F5"]
+  expect coach(tab) == "The rookie was still in the lane."
+  tab.click("Undo")
+  expect play_by_play(tab) == [] and clock(tab) == "4 passes left"
+  expect place_of(tab, "rookie teammate on C4") == "translate(250.0 350.0)"
+}
+
+test "a glance can pull a defender into the lane" {
+  tab = open_tab("/")
+  make_move(tab, "left", "up-left")
+  expect play_by_play(tab) == ["Look ← Pass ↖ Stolen on B3"]
+  expect coach(tab) == "The rookie stepped into the lane."
+}
+
+test "a teammate who's fooled out of the lane lets the ball go out" {
+  tab = open_tab("/")
+  make_move(tab, "down-left", "up-left")
+  expect play_by_play(tab) == ["Look ↙ Pass ↖ Out of bounds"]
+  expect coach(tab) == "Your own teammate saw the glance, and left the lane."
+}
+
+test "Undo takes back a look before it takes back a pass" {
+  tab = open_tab("/")
+  make_move(tab, "right", "up-left")
+  tab.click("Look down")
+  tab.click("Undo")
+  expect play_by_play(tab) == ["Look → Pass ↖ Caught on C4"]
+  expect tab.attribute("Look down", "aria-pressed") == "false"
+  tab.click("Restart")
+  expect clock(tab) == "4 passes left"
+}
+
+test "the clock runs out after four passes" {
+  tab = open_tab("/")
+  make_move(tab, "right", "up-left")
+  make_move(tab, "left", "down-right")
+  make_move(tab, "down", "up-left")
+  expect clock(tab) == "1 pass left"
+  make_move(tab, "left", "down-right")
+  expect clock(tab) == "0 passes left"
+  expect coach(tab) == "That was the last pass, and the shooter didn't get an open shot."
 }

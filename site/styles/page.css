@@ -33,8 +33,10 @@ body { margin: 0; background: var(--night) }
 .app > main {
   display: grid;
   grid-template-columns: minmax(0, 1fr) var(--side-width);
+  grid-template-rows: auto 1fr;
   gap: 0.75rem 1.5rem;
 }
 
 .stage { position: relative; overflow: hidden; border-radius: 14px; box-shadow: 0 1rem 3rem #0008 }
 .stage > svg { display: block; width: 100%; user-select: none }
+.stage { grid-area: 1 / 1 / 3 / 2; align-self: start }

@@ -1,0 +1,85 @@
+// The state of the game, and all that a person can do to it.
+import ./court { Direction }
+import ./pass { Move }
+import ./playbook
+import ./possession { Possession }
+
+// A move is made in two gestures.
+pub type Gesture = look(Direction) | throw(Direction)
+
+// Something to tell the person, until their next gesture.
+pub type Notice = look_first | same_direction
+
+pub var entry = playbook.entries[0]
+pub var possession = Possession(@entry.play.start)
+pub var notice: Notice? = none
+
+// The look that has been chosen for this move. It can be changed until the ball is thrown.
+pub var look: Direction? = none
+
+// The gesture that a click would make, which the court previews.
+var hovered: Gesture? = none
+
+pub live status = @possession.status()
+pub live is_aiming = @status == :live
+
+// After a turnover, the players stay where the pass left them.
+pub live position =
+  @possession.position() else @possession.passes[@possession.passes.size - 1].stepped
+
+pub live shown_look: Direction? = if @hovered is some(:look(direction)) { direction } else { @look }
+
+pub live shown_throw: Direction? = if @hovered is some(:throw(direction)) {
+  direction
+} else {
+  none
+}
+
+pub fn hover(gesture: Gesture?) {
+  @hovered = if @is_aiming { gesture } else { none }
+}
+
+pub fn make(gesture: Gesture) {
+  if not @is_aiming { return }
+  match gesture {
+    :look(direction) => {
+      clear_aim()
+      @look = direction
+    }
+    :throw(direction) => throw(direction)
+  }
+}
+
+fn throw(direction: Direction) {
+  chosen = @look else {
+    @notice = :look_first
+    return
+  }
+
+  move = Move.of(chosen, direction) else {
+    @notice = :same_direction
+    return
+  }
+
+  _ = @possession.make(move)
+  clear_aim()
+}
+
+pub fn clear_aim() {
+  @look = none
+  @hovered = none
+  @notice = none
+}
+
+pub live can_undo = @look is not none or not @possession.passes.is_empty()
+
+// Takes back the look if one has been chosen, and otherwise the last pass.
+pub fn undo() {
+  made = @possession.passes.size
+  rewind_to(if @look is none and made > 0 { made - 1 } else { made })
+}
+
+pub fn rewind_to(passes: Size) {
+  @possession.rewind_to(passes)
+  clear_aim()
+}

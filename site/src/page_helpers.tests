@@ -1,0 +1,19 @@
+// What the page tests share.
+import test_tabs { BrowserTab, css, wait }
+
+pub fn make_move(tab: BrowserTab, look: Str, throw: Str) {
+  tab.click("Look {look}")
+  tab.click("Pass {throw}")
+  wait(1.5s)
+}
+
+pub fn coach(tab: BrowserTab) -> Text { tab.texts(css(".coach")).join("") }
+
+pub fn clock(tab: BrowserTab) -> Text { tab.texts(css(".clock")).join("") }
+
+pub fn play_by_play(tab: BrowserTab) -> List<Text> { tab.texts(css(".play-by-play li:has(span)")) }
+
+// Where the player with this description is drawn.
+pub fn place_of(tab: BrowserTab, player: Str) -> Text? {
+  tab.attribute(css(".figure[aria-label='{player}']"), "transform")
+}

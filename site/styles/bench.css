@@ -1,0 +1,92 @@
+/* The scoreboard. */
+.scoreboard {
+  display: grid;
+  grid-template-columns: 1fr auto;
+  align-items: center;
+  gap: 0.6rem 0.75rem;
+  padding: 0.9rem 1rem;
+  border-radius: 14px;
+  background: var(--panel);
+}
+
+.scoreboard p, .scoreboard h2 { margin: 0 }
+.scoreboard h2 { font: 800 1.6rem/1.1 var(--font-heading); text-transform: uppercase }
+.eyebrow { color: var(--dim); font-size: 0.8rem; font-weight: 600 }
+.tip { grid-column: 1 / -1; font-size: 0.92rem; line-height: 1.4; color: #dfe2f5 }
+
+.clock {
+  display: grid;
+  width: 4.9rem;
+  padding: 0.35rem 0;
+  border: 2px solid var(--edge);
+  border-radius: 8px;
+  color: var(--look);
+  background: #05060d;
+  text-align: center;
+}
+
+.clock strong { font: 700 2.4rem/1 ui-monospace, monospace; text-shadow: 0 0 14px currentColor }
+.clock span { color: var(--dim); font-size: 0.7rem }
+.clock.low { color: #ff5468 }
+
+/* The coach and the controls. */
+.bench { display: flex; flex-direction: column; gap: 0.75rem }
+.coach { display: grid; align-items: center; min-height: 2.8em; margin: 0; font-weight: 600; line-height: 1.35 }
+.coach.alarm { color: var(--look) }
+.look { --accent: var(--look) }
+.throw { --accent: var(--throw) }
+.pads { display: grid; grid-template-columns: 1fr 1fr; gap: 1rem }
+
+.pad {
+  display: grid;
+  grid-template-columns: repeat(3, 1fr);
+  gap: 4px;
+  min-width: 0;
+  margin: 0;
+  padding: 0;
+  border: 0;
+  color: var(--dim);
+}
+
+.pad.current { color: var(--accent) }
+.pad legend { margin: 0 0 0.3rem; color: inherit; font: 800 1.1rem var(--font-heading); text-transform: uppercase }
+.pad > svg { grid-area: 2 / 2; place-self: center; width: 1.6rem; height: 1.6rem }
+
+.pad button {
+  position: relative;
+  height: 3rem;
+  min-width: 0;
+  padding: 0;
+  border: 1px solid var(--edge);
+  color: var(--accent);
+  background: var(--panel);
+}
+
+.pad button span { display: grid }
+.pad button svg { width: 1.4rem; height: 1.4rem; stroke-width: 2.6 }
+.pad.current button:not(.unavailable) { border-color: color-mix(in srgb, var(--accent) 55%, var(--panel)) }
+.pad button.unavailable { color: #596089; background: none; cursor: not-allowed }
+.pad button[aria-pressed="true"] { color: var(--ink); background: var(--accent) }
+
+@media (hover: hover) {
+  .pad button:not(.unavailable):hover { color: var(--ink); background: var(--accent) }
+}
+
+.tools { display: flex; gap: 0.5rem }
+.tools button { flex: 1; min-height: 2.5rem; border-color: var(--edge); background: var(--panel) }
+
+/* The play-by-play has a line for each pass on the clock. */
+.play-by-play { margin: 0; padding: 0; list-style: none; counter-reset: pass; font-size: 0.85rem }
+
+.play-by-play li {
+  display: flex;
+  align-items: center;
+  gap: 0.6rem;
+  min-height: 2rem;
+  margin: 0;
+  border-bottom: 1px solid var(--edge);
+}
+
+.play-by-play li::before { counter-increment: pass; content: counter(pass); color: var(--dim); font-weight: 700 }
+.play-by-play span { color: var(--accent, inherit) }
+.play-by-play span:last-child { margin-left: auto }

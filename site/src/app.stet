@@ -1,6 +1,4 @@
 import ./bench { Bench, Scoreboard }
-import ./game
-import ./scene
 import ./stage { Stage }
 
 view Page() {
@@ -10,7 +8,7 @@ view Page() {
     </header>
     <main>
       <Scoreboard/>
-      <Stage scene={scene.still(game.position, game.shown_look)}/>
+      <Stage/>
       <Bench/>
     </main>
   </div>

@@ -2,6 +2,8 @@
 import icons { Icon }
 import ./court { Direction }
 import ./game { Gesture }
+import ./picture/figure { Ball }
+import ./point { Point }
 
 const reading_order: [Direction] = [
   :up_left, :up, :up_right, :left, :right, :down_left, :down, :down_right,
@@ -32,7 +34,7 @@ pub view Pads() {
           class.unavailable={game.look is none or game.look == direction}
         />
       }
-      <Icon name={icons.volleyball}/>
+      <svg viewBox="-19 -19 38 38" aria-hidden="true"><Ball at={Point {}} scale={1.0}/></svg>
     </fieldset>
   </div>
 }

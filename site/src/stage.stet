@@ -1,23 +1,82 @@
-// The picture of the play.
+// The picture of the play, and aiming on it with a mouse or a finger.
+import ./aim
+import ./game { Gesture }
 import ./picture/arena
+import ./picture/chalk
 import ./picture/figure { Ball, Figure }
-import ./scene { Scene }
+import ./point { Point }
+import ./scene
 
-pub view Stage(scene: Scene) {
-  <div class="stage">
+// The first press on the court is the look, and the second is the throw.
+fn gesture_at(event: PointerEvent) -> Gesture? {
+  scale = arena.width / event.width
+  point = Point { x: arena.left + event.x * scale, y: arena.top + event.y * scale }
+  direction = try aim.direction_at(game.position.ball(), point)
+  if game.look is none { :look(direction) } else { :throw(direction) }
+}
+
+fn is_inside(event: PointerEvent) -> Bool {
+  0.0 <= event.x <= event.width and 0.0 <= event.y <= event.height
+}
+
+pub view Stage() {
+  // A gesture is made on release, so that a finger can slide around and preview it first.
+  var pressed_by: Int? = none
+  live shown = scene.still(game.position, game.shown_look)
+
+  fn press(event: PointerEvent) {
+    if event.button != 0 or not game.is_aiming { return }
+    @pressed_by = event.id
+    game.hover(gesture_at(event))
+  }
+
+  fn release(event: PointerEvent) {
+    if @pressed_by != event.id { return }
+    cancel()
+    if not is_inside(event) { return }
+    if gesture_at(event) is some(gesture) { game.make(gesture) } else { game.clear_aim() }
+  }
+
+  fn cancel() {
+    @pressed_by = none
+    game.hover(none)
+  }
+
+  <div class="stage" class.aiming={game.is_aiming}>
     <svg
       id="court"
       viewBox="{arena.left} {arena.top} {arena.width} {arena.height}"
       role="group"
       aria-label="The court"
+      on.pointerdown={press(event)}
+      on.pointermove={game.hover(if is_inside(event) { gesture_at(event) } else { none })}
+      on.pointerup={release(event)}
+      on.pointercancel={cancel()}
+      on.pointerleave={game.hover(none)}
     >
       <arena.Stands/>
       <arena.Floor/>
       <arena.Labels/>
       <arena.Backboard/>
-      for who, actor in scene.actors key who { <Figure actor={actor} who={who}/> }
-      <Ball at={scene.ball} scale={scene.ball_scale}/>
+      if game.is_aiming { <Preview/> }
+      for who, actor in @shown.actors key who { <Figure actor={actor} who={who}/> }
+      <Ball at={@shown.ball} scale={@shown.ball_scale}/>
       <arena.Net/>
     </svg>
   </div>
+}
+
+view Preview() {
+  live now = game.position
+  live stepped = if game.shown_look is some(look) { @now.after_glance(look) } else { @now }
+
+  <g clip-path="url(#inbounds)">
+    <chalk.Shadows position={@now} look={game.shown_look}/>
+    if game.shown_look is some(look) { <chalk.Beam from={@now.ball()} look={look}/> }
+    <chalk.ShootingRoom position={@stepped}/>
+    if game.look is some(look) and game.shown_look == look {
+      <chalk.Lanes from={@now.ball()} look={look} pointed={game.shown_throw}/>
+    }
+  </g>
+  if game.shown_look is some(look) { <chalk.Steps position={@now} look={look}/> }
 }

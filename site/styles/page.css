@@ -40,3 +40,4 @@ body { margin: 0; background: var(--night) }
 .stage { position: relative; overflow: hidden; border-radius: 14px; box-shadow: 0 1rem 3rem #0008 }
 .stage > svg { display: block; width: 100%; user-select: none }
 .stage { grid-area: 1 / 1 / 3 / 2; align-self: start }
+.stage.aiming > svg { cursor: crosshair; touch-action: none }

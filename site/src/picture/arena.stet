@@ -33,6 +33,7 @@ pub view Stands() {
 // Each tile of the parquet is one square.
 pub view Floor() {
   <defs>
+    <clipPath id="inbounds"><rect width="900" height="700"/></clipPath>
     <pattern id="parquet" width="200" height="200" patternUnits="userSpaceOnUse">
       <rect class="wood" width="200" height="200"/>
       <path class="dark-wood" d="M 0 0 h 100 v 200 h 100 v -100 h -200 Z"/>

@@ -4,7 +4,7 @@ import ../position { Habit, Role }
 import ../scene { Actor, Mood }
 import ../words
 
-table emblem(role: Role) -> Str {
+pub table emblem(role: Role) -> Str {
   :teammate => "M -7 19 a 7 7 0 1 0 14 0 a 7 7 0 1 0 -14 0"
   :defender => "M -7 12 l 14 14 m 0 -14 l -14 14"
   :shooter  => "M 0 5 l 4 9 l 10 1 l -7.5 6.5 l 2.3 9.8 l -8.8 -5.3 l -8.8 5.3 l 2.3 -9.8 l -7.5 -6.5 l 10 -1 Z"

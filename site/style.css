@@ -1,6 +1,7 @@
 @import "stet/look";
 @import "./styles/page.css";
 @import "./styles/picture.css";
+@import "./styles/effects.css";
 @import "./styles/bench.css";
 
 @palette { color: #f2802b }

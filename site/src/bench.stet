@@ -26,7 +26,7 @@ pub view Scoreboard() {
 pub view Bench() {
   <section class="bench">
     <p class="coach" role="status" class.alarm={game.notice is not none}>{coach()}</p>
-    <Pads/>
+    if game.status == :scored and not game.is_ball_in_air { <Result/> } else { <Pads/> }
     <div class="tools">
       <button disabled={not game.can_undo} on.click={game.undo()}>
         <Icon name={icons.undo_2}/>"Undo"
@@ -40,6 +40,7 @@ pub view Bench() {
 }
 
 fn coach() -> Text {
+  if game.is_ball_in_air { return "Everyone steps, and then the ball flies." }
   if game.notice is some(notice) {
     return match notice {
       :look_first => "Choose where to look first."
@@ -68,6 +69,12 @@ fn prompt() -> Text {
   "Choose where to look, on the court or on the pad."
 }
 
+view Result() {
+  <div class="result">
+    <button on.click={game.replay()}><Icon name={icons.clapperboard}/>"Run it back"</button>
+  </div>
+}
+
 view PlayByPlay() {
   <ol class="play-by-play" aria-label="Play-by-play">
     for i in 0..clock {
@@ -75,7 +82,10 @@ view PlayByPlay() {
         if game.possession.passes.get(i) is some(pass) {
           <span class="look">"Look {pass.move.look.arrow}"</span>
           <span class="throw">"Pass {pass.move.throw.arrow}"</span>
-          <span>{words.outcome(pass)}</span>
+          is_in_air = game.is_ball_in_air and i == game.possession.passes.size - 1
+          <span>
+            if is_in_air { "…" } else { {words.outcome(pass)} }
+          </span>
         }
       </li>
     }

@@ -1,8 +1,11 @@
 // The state of the game, and all that a person can do to it.
 import ./court { Direction }
+import ./film
 import ./pass { Move }
 import ./playbook
 import ./possession { Possession }
+import ./projector
+import ./scene { Scene, still }
 
 // A move is made in two gestures.
 pub type Gesture = look(Direction) | throw(Direction)
@@ -21,7 +24,10 @@ pub var look: Direction? = none
 var hovered: Gesture? = none
 
 pub live status = @possession.status()
-pub live is_aiming = @status == :live
+pub live is_aiming = @status == :live and projector.reel is none
+
+// While the ball is in the air, the page doesn't give away where it will land.
+pub live is_ball_in_air = projector.reel == :last_pass
 
 // After a turnover, the players stay where the pass left them.
 pub live position =
@@ -33,6 +39,14 @@ pub live shown_throw: Direction? = if @hovered is some(:throw(direction)) {
   direction
 } else {
   none
+}
+
+pub live picture: Scene = if projector.reel is some(reel) {
+  reel.scene(@possession.passes, projector.progress)
+} else if @status == :live {
+  still(@position, @shown_look)
+} else {
+  film.aftermath(@possession.passes, has_scored: @status == :scored)
 }
 
 pub fn hover(gesture: Gesture?) {
@@ -61,8 +75,19 @@ fn throw(direction: Direction) {
     return
   }
 
-  _ = @possession.make(move)
+  if not @possession.make(move) { return }
   clear_aim()
+  if @status == :scored {
+    projector.show([:last_pass, :open, :rewind, :replay, :shot], @possession.passes.size)
+  } else {
+    projector.show([:last_pass], @possession.passes.size)
+  }
+}
+
+pub fn replay() {
+  if @status == :scored {
+    projector.show([:rewind, :replay, :shot], @possession.passes.size)
+  }
 }
 
 pub fn clear_aim() {
@@ -80,6 +105,7 @@ pub fn undo() {
 }
 
 pub fn rewind_to(passes: Size) {
+  projector.stop()
   @possession.rewind_to(passes)
   clear_aim()
 }

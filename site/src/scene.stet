@@ -7,8 +7,16 @@ pub type Mood = calm | sly | fooled | cheering | glum
 
 pub data Actor { player: Player, at: Point, gaze: Point, mood: Mood = :calm }
 
-// The actors are in the same order as a position's players.
-pub data Scene { actors: List<Actor>, ball: Point, ball_scale: F64 = 1.0 }
+// The actors are in the same order as a position's players. The trail is where the ball has been.
+pub data Scene { actors: List<Actor>, ball: Point, ball_scale: F64 = 1.0, trail: List<Point> = [] }
+
+// One team cheers, and the other doesn't.
+pub fn Scene.react(edit self, has_scored: Bool) {
+  for edit actor in @actors {
+    actor.mood = if (actor.player.role != :defender) == has_scored { :cheering } else { :glum }
+    actor.gaze = actor.at.heading_to(@ball)
+  }
+}
 
 // The ball is held at the hip, where it doesn't hide the face.
 pub fn hands_of(at: Point) -> Point { Point { x: at.x - 27.0, y: at.y + 22.0 } }

@@ -1,11 +1,12 @@
 // The picture of the play, and aiming on it with a mouse or a finger.
 import ./aim
+import ./film
 import ./game { Gesture }
 import ./picture/arena
 import ./picture/chalk
 import ./picture/figure { Ball, Figure }
 import ./point { Point }
-import ./scene
+import ./projector
 
 // The first press on the court is the look, and the second is the throw.
 fn gesture_at(event: PointerEvent) -> Gesture? {
@@ -19,10 +20,26 @@ fn is_inside(event: PointerEvent) -> Bool {
   0.0 <= event.x <= event.width and 0.0 <= event.y <= event.height
 }
 
+live is_celebrating = game.status == :scored and match projector.reel {
+  none => true
+  some(reel) => reel == :shot and projector.progress >= film.swish_begins
+}
+
+fn headline() -> Str? {
+  if game.is_ball_in_air { return none }
+  match game.status {
+    :scored if @is_celebrating => "Swish!"
+    :scored if projector.reel == :open => "He's open!"
+    :scored | :live => none
+    :stolen => "Stolen!"
+    :out_of_bounds => "Out of bounds"
+    :out_of_time => "Shot clock!"
+  }
+}
+
 pub view Stage() {
   // A gesture is made on release, so that a finger can slide around and preview it first.
   var pressed_by: Int? = none
-  live shown = scene.still(game.position, game.shown_look)
 
   fn press(event: PointerEvent) {
     if event.button != 0 or not game.is_aiming { return }
@@ -42,7 +59,7 @@ pub view Stage() {
     game.hover(none)
   }
 
-  <div class="stage" class.aiming={game.is_aiming}>
+  <div class="stage" class.aiming={game.is_aiming} class.celebrating={@is_celebrating}>
     <svg
       id="court"
       viewBox="{arena.left} {arena.top} {arena.width} {arena.height}"
@@ -59,10 +76,21 @@ pub view Stage() {
       <arena.Labels/>
       <arena.Backboard/>
       if game.is_aiming { <Preview/> }
-      for who, actor in @shown.actors key who { <Figure actor={actor} who={who}/> }
-      <Ball at={@shown.ball} scale={@shown.ball_scale}/>
+      if projector.reel == :open { <chalk.ShootingRoom position={game.position}/> }
+      <polyline class="trail" points={game.picture.trail.map(point => point.text()).join(" ")}/>
+      for who, actor in game.picture.actors key who { <Figure actor={actor} who={who}/> }
+      <Ball at={game.picture.ball} scale={game.picture.ball_scale}/>
       <arena.Net/>
+      if @is_celebrating { <arena.Confetti/> }
     </svg>
+    if projector.reel is some(:rewind | :replay) {
+      <p class="replay-tag">
+        if projector.reel == :rewind { "Rewind" } else { "Full speed" }
+      </p>
+    }
+    if headline() is some(text) {
+      <p class="headline" class.good={game.status == :scored} key={text}>{text}</p>
+    }
   </div>
 }
 

@@ -84,3 +84,14 @@ pub view Net() {
     <path class="rim" d="M -30 0 H 30"/>
   </g>
 }
+
+// It bursts from the hoop. The sums only scatter the pieces.
+pub view Confetti() {
+  <g class="confetti" transform="translate({hoop.text()})">
+    for i in 0..70 {
+      <g class="shirt-{i % 4}" style.translate="{i * 137 % 900 - 450}px {i * i * 31 % 640 + 40}px">
+        <rect class="shirt" width="16" height="9" transform="rotate({i * 47})"/>
+      </g>
+    }
+  </g>
+}

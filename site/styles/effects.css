@@ -1,0 +1,43 @@
+/* What's drawn over the court as a play unfolds. */
+.trail { fill: none; stroke: #f25c05; stroke-width: 9; stroke-linecap: round; stroke-linejoin: round; opacity: 0.6 }
+
+.headline, .replay-tag {
+  position: absolute;
+  margin: 0;
+  font: italic 800 1rem/1.15 var(--font-heading);
+  text-transform: uppercase;
+  white-space: nowrap;
+  pointer-events: none;
+}
+
+/* A headline fades, so that it doesn't hide what happened. */
+.headline {
+  top: 46%;
+  left: 50%;
+  padding: 0.05em 0.45em;
+  translate: -50% -50%;
+  rotate: -4deg;
+  font-size: 11cqw;
+  background: var(--theirs);
+  box-shadow: 0.1em 0.1em 0 var(--ink);
+  animation: linger 1.5s both;
+}
+
+.headline.good { color: var(--ink); background: var(--look) }
+.replay-tag { top: 2.5%; left: 2.5%; padding: 0.15em 0.6em; font-size: 4cqw; background: var(--theirs) }
+.confetti { opacity: 0 }
+
+@keyframes linger { 0%, 100% { opacity: 0 } 8%, 75% { opacity: 1 } }
+@keyframes stamp { from { scale: 1.7 } }
+@keyframes burst { from { translate: 0 0 } }
+@keyframes jump { 50% { translate: 0 -11px } }
+@keyframes stretch { 30% { scale: 0.85 1.4 } }
+
+@media (prefers-reduced-motion: no-preference) {
+  .headline { animation: linger 1.5s both, stamp 0.16s ease-out }
+  .confetti { animation: linger 2s }
+  .confetti > g { animation: burst 2s cubic-bezier(0.1, 0.8, 0.3, 1) }
+  .celebrating .mesh { animation: stretch 0.5s }
+  .celebrating :is(.fan, .teammate .body, .shooter .body) { animation: jump 0.42s 7 }
+  .celebrating .fan:is(.skin-1, .skin-2) { animation-delay: 0.2s }
+}

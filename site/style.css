@@ -3,6 +3,7 @@
 @import "./styles/picture.css";
 @import "./styles/effects.css";
 @import "./styles/bench.css";
+@import "./styles/dialogs.css";
 
 @palette { color: #f2802b }
 

@@ -1,6 +1,7 @@
 // Everything beside the court: the clock, the coach, the controls and the play-by-play.
 import icons { Icon }
 import ./game
+import ./navigation
 import ./pads { Pads }
 import ./possession { clock }
 import ./words
@@ -10,7 +11,7 @@ pub view Scoreboard() {
 
   <section class="scoreboard">
     <div>
-      <p class="eyebrow">"Par {game.entry.play.par()}"</p>
+      <p class="eyebrow">"{game.chosen.heading()} · Par {game.entry.play.par()}"</p>
       <h2>{game.entry.name}</h2>
     </div>
     <p class="clock" class.low={@left <= 1}>
@@ -72,6 +73,9 @@ fn prompt() -> Text {
 view Result() {
   <div class="result">
     <button on.click={game.replay()}><Icon name={icons.clapperboard}/>"Run it back"</button>
+    <button class="primary" on.click={navigation.go_to_next()}>
+      "Next play"<Icon name={icons.arrow_right}/>
+    </button>
   </div>
 }
 

@@ -1,8 +1,8 @@
 // The state of the game, and all that a person can do to it.
+import ./choice { Choice }
 import ./court { Direction }
 import ./film
 import ./pass { Move }
-import ./playbook
 import ./possession { Possession }
 import ./projector
 import ./scene { Scene, still }
@@ -13,7 +13,8 @@ pub type Gesture = look(Direction) | throw(Direction)
 // Something to tell the person, until their next gesture.
 pub type Notice = look_first | same_direction
 
-pub var entry = playbook.entries[0]
+pub var chosen = Choice.set_play(1)
+pub var entry = @chosen.entry()
 pub var possession = Possession(@entry.play.start)
 pub var notice: Notice? = none
 
@@ -49,6 +50,13 @@ pub live picture: Scene = if projector.reel is some(reel) {
   film.aftermath(@possession.passes, has_scored: @status == :scored)
 }
 
+pub fn set_up(choice: Choice) {
+  rewind_to(0)
+  @chosen = choice
+  @entry = choice.entry()
+  @possession = Possession(@entry.play.start)
+}
+
 pub fn hover(gesture: Gesture?) {
   @hovered = if @is_aiming { gesture } else { none }
 }
@@ -65,12 +73,12 @@ pub fn make(gesture: Gesture) {
 }
 
 fn throw(direction: Direction) {
-  chosen = @look else {
+  glance = @look else {
     @notice = :look_first
     return
   }
 
-  move = Move.of(chosen, direction) else {
+  move = Move.of(glance, direction) else {
     @notice = :same_direction
     return
   }

@@ -33,8 +33,8 @@
 .bench { display: flex; flex-direction: column; gap: 0.75rem }
 .coach { display: grid; align-items: center; min-height: 2.8em; margin: 0; font-weight: 600; line-height: 1.35 }
 .coach.alarm { color: var(--look) }
-.look { --accent: var(--look) }
-.throw { --accent: var(--throw) }
+.look { --tone: var(--look) }
+.throw { --tone: var(--throw) }
 .pads { display: grid; grid-template-columns: 1fr 1fr; gap: 1rem }
 
 .pad {
@@ -48,7 +48,7 @@
   color: var(--dim);
 }
 
-.pad.current { color: var(--accent) }
+.pad.current { color: var(--tone) }
 .pad legend { margin: 0 0 0.3rem; color: inherit; font: 800 1.1rem var(--font-heading); text-transform: uppercase }
 .pad > svg { grid-area: 2 / 2; place-self: center; width: 1.6rem; height: 1.6rem }
 
@@ -58,22 +58,22 @@
   min-width: 0;
   padding: 0;
   border: 1px solid var(--edge);
-  color: var(--accent);
+  color: var(--tone);
   background: var(--panel);
 }
 
 .pad button span { display: grid }
 .pad button svg { width: 1.4rem; height: 1.4rem; stroke-width: 2.6 }
-.pad.current button:not(.unavailable) { border-color: color-mix(in srgb, var(--accent) 55%, var(--panel)) }
+.pad.current button:not(.unavailable) { border-color: color-mix(in srgb, var(--tone) 55%, var(--panel)) }
 .pad button.unavailable { color: #596089; background: none; cursor: not-allowed }
-.pad button[aria-pressed="true"] { color: var(--ink); background: var(--accent) }
+.pad button[aria-pressed="true"] { color: var(--ink); background: var(--tone) }
 
 @media (hover: hover) {
-  .pad button:not(.unavailable):hover { color: var(--ink); background: var(--accent) }
+  .pad button:not(.unavailable):hover { color: var(--ink); background: var(--tone) }
 }
 
 .tools { display: flex; gap: 0.5rem }
-.tools button { flex: 1; min-height: 2.5rem; border-color: var(--edge); background: var(--panel) }
+.tools button { flex: 1; min-height: 2.5rem }
 
 /* The play-by-play has a line for each pass on the clock. */
 .play-by-play { margin: 0; padding: 0; list-style: none; counter-reset: pass; font-size: 0.85rem }
@@ -88,5 +88,5 @@
 }
 
 .play-by-play li::before { counter-increment: pass; content: counter(pass); color: var(--dim); font-weight: 700 }
-.play-by-play span { color: var(--accent, inherit) }
+.play-by-play span { color: var(--tone, inherit) }
 .play-by-play span:last-child { margin-left: auto }

@@ -28,6 +28,8 @@ body { margin: 0; background: var(--night) }
   white-space: nowrap;
 }
 
+.app button:not(.primary, .ghost, .pad *) { border: 1px solid var(--edge); background: #252a4a }
+.app button:not(.primary, .pad *, :disabled):hover { background: var(--edge) }
 .masthead h1 span { color: var(--look) }
 
 .app > main {

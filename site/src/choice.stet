@@ -1,0 +1,45 @@
+// Which play is on the court. It's kept in the page's address, so that a play can be shared.
+import ./pickup { Level }
+import ./playbook { Entry }
+
+// The plays in the book are numbered from 1.
+pub type Choice = set_play(number: Int) | pickup(seed: u32, level: Level)
+
+// Reads the "7" of ?play=7 or the "hard-42" of ?play=hard-42. It's none if there's no such play.
+pub fn parse(text: Str) -> Choice? {
+  if text.cut('-') is (level, some(seed)) {
+    return :pickup(try u32.of(try seed.to_int()), try Level.from_name(level))
+  }
+
+  number = try text.to_int()
+  if 1 <= number <= playbook.entries.size { :set_play(number) } else { none }
+}
+
+pub fn Choice.address(self) -> Href {
+  match self {
+    :set_play(number) => "?play={number}"
+    :pickup(seed, level) => "?play={level.name}-{seed}"
+  }
+}
+
+pub fn Choice.heading(self) -> Text {
+  match self {
+    :set_play(number) => "Play {number} of {playbook.entries.size}"
+    :pickup(_, level) => "{level.label} pickup game"
+  }
+}
+
+pub fn Choice.entry(self) -> Entry {
+  match self {
+    :set_play(number) => playbook.entries[number - 1]
+    :pickup(seed, level) => Entry {
+      name: "Street Ball No. {seed}",
+      tip: "Freshly dealt, and checked to have a solution. Send this page's address to challenge a friend.",
+      play: pickup.deal(seed, level),
+    }
+  }
+}
+
+expect parse("24") == :set_play(24)
+expect parse("hard-42") == :pickup(42, :hard)
+expect parse(each("0", "25", "", "-3", "hard-", "hard--1", "hard-99999999999", "tough-1")) is none

@@ -1,0 +1,29 @@
+// Moves from play to play, by way of the page's address.
+import router
+import ./choice { Choice }
+import ./game
+import ./pickup { Level }
+import ./playbook
+
+fn requested() -> Choice { choice.parse(router.query("play") else "") else :set_play(1) }
+
+task follow_address {
+  restart on router.url
+
+  wanted = requested()
+  if wanted != game.chosen { game.set_up(wanted) }
+}
+
+pub fn deal(level: Level) {
+  router.push(Choice.pickup(u32(Random.below(100000)), level).address())
+}
+
+// After the last play in the book, there are always more pickup games.
+pub fn go_to_next() {
+  match game.chosen {
+    :set_play(number) if number < playbook.entries.size =>
+      router.push(Choice.set_play(number + 1).address())
+    :set_play(_) => deal(:hard)
+    :pickup(_, level) => deal(level)
+  }
+}

@@ -1,0 +1,21 @@
+.app dialog { border: 1px solid var(--edge); color: var(--chalk); background: var(--panel) }
+.app dialog::backdrop { background: #05060dc0 }
+.app dialog header { display: flex; align-items: center; justify-content: space-between }
+.app dialog :is(h2, h3) { margin: 0; font: 800 1.1rem var(--font-heading); text-transform: uppercase }
+.app dialog h2 { color: var(--look); font-size: 1.6rem }
+
+/* The playbook. */
+.chooser { width: 54rem; max-width: calc(100vw - 1rem) }
+.app .chooser h3 { margin-top: 0.9rem; color: var(--dim) }
+.pickup { display: flex; flex-wrap: wrap; align-items: center; gap: 0.5rem; margin-top: 0.5rem }
+.pickup p { flex: 1 1 18rem; margin: 0; color: var(--dim) }
+.pickup strong { color: var(--chalk) }
+.tiles { display: grid; grid-template-columns: repeat(6, minmax(0, 1fr)); gap: 0.6rem; margin-top: 0.35rem }
+.tile { position: relative; color: inherit; font-size: 0.78rem; line-height: 1.25; text-decoration: none }
+.tile > svg { display: block; width: 100%; margin-bottom: 0.25rem; border-radius: 8px; background: var(--night) }
+.tile:hover > svg { background: var(--edge) }
+.tile[aria-current] > svg { outline: 2px solid var(--look) }
+.tile > svg path { fill: none; stroke: #3a4170; stroke-width: 10 }
+.tile .teammate { fill: #5b94ff }
+.tile .shooter { fill: var(--look) }
+.tile .defender { fill: #ff5468 }

@@ -35,6 +35,9 @@ pub view Bench() {
       <button disabled={not game.can_undo} on.click={game.rewind_to(0)}>
         <Icon name={icons.rotate_ccw}/>"Restart"
       </button>
+      <button disabled={not game.can_hint} on.click={game.ask_for_hint()}>
+        <Icon name={icons.lightbulb}/>"Hint"
+      </button>
     </div>
     <PlayByPlay/>
   </section>
@@ -46,6 +49,9 @@ fn coach() -> Text {
     return match notice {
       :look_first => "Choose where to look first."
       :same_direction => "Never throw where you look. Pick another direction."
+      :try_look(look) => "Try looking {look.label}. Ask again if you want the pass too."
+      :try_move(move) => "Keep looking {move.look.label}, and pass {move.throw.label}."
+      :dead_end(passes) => "There's no way to score from here. Undo {passes.with_noun("pass", "passes")}."
     }
   }
 

@@ -2,6 +2,7 @@
 import ./choice { Choice }
 import ./court { Direction }
 import ./film
+import ./hint
 import ./pass { Move }
 import ./possession { Possession }
 import ./projector
@@ -11,7 +12,7 @@ import ./scene { Scene, still }
 pub type Gesture = look(Direction) | throw(Direction)
 
 // Something to tell the person, until their next gesture.
-pub type Notice = look_first | same_direction
+pub type Notice = look_first | same_direction | try_look(Direction) | try_move(Move) | dead_end(passes: Int)
 
 pub var chosen = Choice.set_play(1)
 pub var entry = @chosen.entry()
@@ -116,4 +117,20 @@ pub fn rewind_to(passes: Size) {
   projector.stop()
   @possession.rewind_to(passes)
   clear_aim()
+}
+
+pub live can_hint = @status != :scored and projector.reel is none
+
+// This gives away only the look, unless that has been chosen already.
+pub fn ask_for_hint() {
+  if not @can_hint { return }
+  looking = @look
+  clear_aim()
+  match hint.advise(@possession) {
+    :take_back(passes) => @notice = :dead_end(passes)
+    :make(move) => {
+      @look = move.look
+      @notice = if looking == move.look { :try_move(move) } else { :try_look(move.look) }
+    }
+  }
 }

@@ -1,0 +1,33 @@
+// Advice for someone who's stuck, from wherever they've got to.
+import ./pass { Move, Pass }
+import ./possession { Possession, clock }
+import ./solver { can_win, solve }
+
+pub type Advice = make(Move) | take_back(passes: Int)
+
+pub fn advise(possession: Possession) -> Advice {
+  // A move that's advised keeps the ball, and leaves a play that can still be won in time.
+  claim if result is :make(move) {
+    possession.position() is some(now)
+      and Pass(now, move).after() is some(next)
+      and can_win(next, possession.passes_left() - 1)
+  }
+
+  // Nobody is sent back from a position that they could still win.
+  claim if result is :take_back(_) and possession.position() is some(now) and not now.is_won() {
+    not can_win(now, possession.passes_left())
+  }
+
+  if possession.position() is some(now) and solve(now, possession.passes_left()) is some(moves) {
+    if moves.first() is some(move) { return :make(move) }
+  }
+
+  made = possession.passes.size
+  for kept in reverse 1..made {
+    if solve(possession.passes[kept].before, clock - kept) is not none {
+      return :take_back(made - kept)
+    }
+  }
+
+  :take_back(made)
+}

@@ -1,9 +1,9 @@
 // Everything beside the court: the clock, the coach, the controls and the play-by-play.
 import icons { Icon }
 import ./game
-import ./navigation
 import ./pads { Pads }
 import ./possession { clock }
+import ./result { ResultCard }
 import ./words
 
 pub view Scoreboard() {
@@ -27,7 +27,7 @@ pub view Scoreboard() {
 pub view Bench() {
   <section class="bench">
     <p class="coach" role="status" class.alarm={game.notice is not none}>{coach()}</p>
-    if game.status == :scored and not game.is_ball_in_air { <Result/> } else { <Pads/> }
+    if game.status == :scored and not game.is_ball_in_air { <ResultCard/> } else { <Pads/> }
     <div class="tools">
       <button disabled={not game.can_undo} on.click={game.undo()}>
         <Icon name={icons.undo_2}/>"Undo"
@@ -51,7 +51,8 @@ fn coach() -> Text {
       :same_direction => "Never throw where you look. Pick another direction."
       :try_look(look) => "Try looking {look.label}. Ask again if you want the pass too."
       :try_move(move) => "Keep looking {move.look.label}, and pass {move.throw.label}."
-      :dead_end(passes) => "There's no way to score from here. Undo {passes.with_noun("pass", "passes")}."
+      :dead_end(passes) =>
+        "There's no way to score from here. Undo {passes.with_noun("pass", "passes")}."
     }
   }
 
@@ -74,15 +75,6 @@ fn prompt() -> Text {
   }
 
   "Choose where to look, on the court or on the pad."
-}
-
-view Result() {
-  <div class="result">
-    <button on.click={game.replay()}><Icon name={icons.clapperboard}/>"Run it back"</button>
-    <button class="primary" on.click={navigation.go_to_next()}>
-      "Next play"<Icon name={icons.arrow_right}/>
-    </button>
-  </div>
 }
 
 view PlayByPlay() {

@@ -12,6 +12,7 @@ pub view Chooser(on.close) {
   <dialog.Dialog class="chooser" aria-label="Playbook" on.close={on.close()}>
     <header>
       <h2>"Playbook"</h2>
+      <p class="total">"{game.best.total()} of {3 * playbook.entries.size} stars"</p>
       <button class="ghost icon" aria-label="Close" on.click={on.close()}>
         <Icon name={icons.x}/>
       </button>
@@ -43,6 +44,7 @@ pub view Chooser(on.close) {
 
 view Tile(entry: Entry, number: Int, ...a) {
   live choice = Choice.set_play(number)
+  live stars = game.best.stars(entry.name)
 
   <a class="tile" href={@choice.address()} aria-current={if game.chosen == @choice { "page" }} ...>
     <svg viewBox="-20 -20 940 740" aria-hidden="true">
@@ -53,5 +55,10 @@ view Tile(entry: Entry, number: Int, ...a) {
       }
     </svg>
     <span>"{number}. {entry.name}"</span>
+    if @stars > 0 {
+      <span class="stars" role="img" aria-label="{@stars} of 3 stars">
+        "{"★".repeat(@stars)}{"☆".repeat(3 - @stars)}"
+      </span>
+    }
   </a>
 }

@@ -1,4 +1,5 @@
 // The state of the game, and all that a person can do to it.
+import storage
 import ./choice { Choice }
 import ./court { Direction }
 import ./film
@@ -6,13 +7,19 @@ import ./hint
 import ./pass { Move }
 import ./possession { Possession }
 import ./projector
+import ./record { Record, Result }
 import ./scene { Scene, still }
 
 // A move is made in two gestures.
 pub type Gesture = look(Direction) | throw(Direction)
 
 // Something to tell the person, until their next gesture.
-pub type Notice = look_first | same_direction | try_look(Direction) | try_move(Move) | dead_end(passes: Int)
+pub type Notice =
+  | look_first
+  | same_direction
+  | try_look(Direction)
+  | try_move(Move)
+  | dead_end(passes: Int)
 
 pub var chosen = Choice.set_play(1)
 pub var entry = @chosen.entry()
@@ -24,6 +31,17 @@ pub var look: Direction? = none
 
 // The gesture that a click would make, which the court previews.
 var hovered: Gesture? = none
+
+// This lasts through a restart, since the hint isn't forgotten.
+var has_taken_hint = false
+
+live saved = storage.slot("record", Record())
+pub live best = @saved.value
+
+pub live result = Result {
+  is_par: @possession.passes.size == @entry.play.par(),
+  is_unaided: not @has_taken_hint,
+}
 
 pub live status = @possession.status()
 pub live is_aiming = @status == :live and projector.reel is none
@@ -54,6 +72,7 @@ pub live picture: Scene = if projector.reel is some(reel) {
 pub fn set_up(choice: Choice) {
   rewind_to(0)
   @chosen = choice
+  @has_taken_hint = false
   @entry = choice.entry()
   @possession = Possession(@entry.play.start)
 }
@@ -87,10 +106,17 @@ fn throw(direction: Direction) {
   if not @possession.make(move) { return }
   clear_aim()
   if @status == :scored {
+    save_stars()
     projector.show([:last_pass, :open, :rewind, :replay, :shot], @possession.passes.size)
   } else {
     projector.show([:last_pass], @possession.passes.size)
   }
+}
+
+fn save_stars() {
+  if @chosen is not :set_play(_) { return }
+  (name, stars) = (copy @entry.name, @result.stars())
+  @saved.change(it => it.add(name, stars))
 }
 
 pub fn replay() {
@@ -124,6 +150,7 @@ pub live can_hint = @status != :scored and projector.reel is none
 // This gives away only the look, unless that has been chosen already.
 pub fn ask_for_hint() {
   if not @can_hint { return }
+  @has_taken_hint = true
   looking = @look
   clear_aim()
   match hint.advise(@possession) {

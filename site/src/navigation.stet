@@ -5,13 +5,14 @@ import ./game
 import ./pickup { Level }
 import ./playbook
 
-fn requested() -> Choice { choice.parse(router.query("play") else "") else :set_play(1) }
-
 task follow_address {
   restart on router.url
 
-  wanted = requested()
-  if wanted != game.chosen { game.set_up(wanted) }
+  if choice.parse(router.query("play") else "") is some(wanted) {
+    if wanted != game.chosen { game.set_up(wanted) }
+  } else {
+    router.replace(Choice.set_play(game.best.next_number()).address())
+  }
 }
 
 pub fn deal(level: Level) {

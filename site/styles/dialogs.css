@@ -19,3 +19,5 @@
 .tile .teammate { fill: #5b94ff }
 .tile .shooter { fill: var(--look) }
 .tile .defender { fill: #ff5468 }
+.total { margin: 0 0.75rem 0 auto; color: var(--dim); font-weight: 600 }
+.stars { position: absolute; top: -0.3rem; right: -0.2rem; padding: 0 0.35rem; border-radius: 1rem; color: var(--ink); background: var(--look) }

@@ -1,0 +1,58 @@
+import test_tabs { BrowserTab, css, open_blank_tab, open_tab }
+import ./page_helpers { make_move }
+
+with test_tabs
+
+fn awards(tab: BrowserTab) -> List<Text> { tab.texts(css(".result .earned")) }
+
+fn total(tab: BrowserTab) -> Text {
+  tab.click("Playbook")
+  text = tab.texts(css(".total")).join("")
+  tab.click("Close")
+  text
+}
+
+test "a hint costs a star even after a restart, and so does going over par" {
+  tab = open_tab("/")
+  tab.click("Hint")
+  tab.click("Restart")
+  make_move(tab, "up-left", "up-right")
+  expect awards(tab) == ["Scored", "Made par"]
+
+  tab.visit("/?play=1")
+  make_move(tab, "right", "up-left")
+  make_move(tab, "left", "down-right")
+  make_move(tab, "left", "up-right")
+  expect awards(tab) == ["Scored", "No hints"]
+  expect total(tab) == "2 of 72 stars"
+}
+
+test "the best result is kept, and the page reopens at the first play that's left" {
+  tab = open_tab("/")
+  make_move(tab, "up-left", "up-right")
+  tab.click("Restart")
+  tab.click("Hint")
+  tab.click("Look up-left")
+  make_move(tab, "up-left", "up-right")
+  tab.visit("/")
+  expect tab.address() == "/?play=2" and total(tab) == "3 of 72 stars"
+  tab.click("Playbook")
+  expect tab.texts(css(".tile .stars")) == ["★★★"]
+}
+
+test "two tabs add to the same record, and a hint in one play isn't charged to the next" {
+  (one, other) = (open_tab("/?play=1"), open_tab("/?play=3"))
+  one.click("Hint")
+  make_move(one, "up-left", "up-right")
+  make_move(other, "up", "left")
+  one.click("Next play")
+  make_move(one, "up", "up-right")
+  expect total(other) == "8 of 72 stars"
+}
+
+test "a record that can't be read doesn't stop the game" {
+  tab = open_blank_tab()
+  tab.store(:local, "record", `{"best":{"Friendly Fire":99}}`)
+  tab.visit("/")
+  expect total(tab) == "0 of 72 stars"
+}

@@ -1,23 +1,31 @@
 import icons { Icon }
 import ./bench { Bench, Scoreboard }
 import ./chooser { Chooser }
+import ./help { Help, Legend }
+import ./keys
 import ./stage { Stage }
 
 view Page() {
   var is_choosing = false
+  var is_reading_help = false
 
-  <div class="app dark">
+  <div class="app dark" on.keydown={keys.press(event)}>
     <header class="masthead">
       <h1><span>"Look Left,"</span>" Pass Right"</h1>
       <button class="ghost" aria-label="Playbook" on.click={@is_choosing = true}>
         <Icon name={icons.clipboard_list}/><span>"Playbook"</span>
+      </button>
+      <button class="ghost" aria-label="How to play" on.click={@is_reading_help = true}>
+        <Icon name={icons.circle_help}/><span>"How to play"</span>
       </button>
     </header>
     <main>
       <Scoreboard/>
       <Stage/>
       <Bench/>
+      <Legend/>
     </main>
     if @is_choosing { <Chooser on.close={@is_choosing = false}/> }
+    if @is_reading_help { <Help on.close={@is_reading_help = false}/> }
   </div>
 }

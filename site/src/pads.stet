@@ -2,6 +2,7 @@
 import icons { Icon }
 import ./court { Direction }
 import ./game { Gesture }
+import ./keys
 import ./picture/figure { Ball }
 import ./point { Point }
 
@@ -47,5 +48,6 @@ view Arrow(gesture: Gesture, direction: Direction, ...button) {
     ...
   >
     <span style.rotate="{Int(direction) * 45}deg"><Icon name={icons.arrow_right}/></span>
+    <kbd>{keys.key_for(gesture).upper_ascii()}</kbd>
   </button>
 }

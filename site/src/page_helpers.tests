@@ -15,5 +15,5 @@ pub fn play_by_play(tab: BrowserTab) -> List<Text> { tab.texts(css(".play-by-pla
 
 // Where the player with this description is drawn.
 pub fn place_of(tab: BrowserTab, player: Str) -> Text? {
-  tab.attribute(css(".figure[aria-label='{player}']"), "transform")
+  tab.attribute(css("#court .figure[aria-label='{player}']"), "transform")
 }

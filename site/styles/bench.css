@@ -63,10 +63,15 @@
 }
 
 .pad button span { display: grid }
+.pad kbd { all: unset; position: absolute; right: 4px; bottom: 1px; font-size: 0.62rem; opacity: 0.6 }
 .pad button svg { width: 1.4rem; height: 1.4rem; stroke-width: 2.6 }
 .pad.current button:not(.unavailable) { border-color: color-mix(in srgb, var(--tone) 55%, var(--panel)) }
 .pad button.unavailable { color: #596089; background: none; cursor: not-allowed }
 .pad button[aria-pressed="true"] { color: var(--ink); background: var(--tone) }
+
+@media (hover: none) {
+  .pad kbd { display: none }
+}
 
 @media (hover: hover) {
   .pad button:not(.unavailable):hover { color: var(--ink); background: var(--tone) }

@@ -21,3 +21,8 @@
 .tile .defender { fill: #ff5468 }
 .total { margin: 0 0.75rem 0 auto; color: var(--dim); font-weight: 600 }
 .stars { position: absolute; top: -0.3rem; right: -0.2rem; padding: 0 0.35rem; border-radius: 1rem; color: var(--ink); background: var(--look) }
+
+/* How to play. */
+.help { width: 40rem; max-width: calc(100vw - 1rem) }
+.help strong, .help li::marker { color: var(--look) }
+.help .legend { display: grid; grid-template-columns: 1fr 1fr; margin: 1rem 0 }

@@ -43,3 +43,18 @@ body { margin: 0; background: var(--night) }
 .stage > svg { display: block; width: 100%; user-select: none }
 .stage { grid-area: 1 / 1 / 3 / 2; align-self: start }
 .stage.aiming > svg { cursor: crosshair; touch-action: none }
+
+.legend {
+  grid-column: 1 / -1;
+  display: flex;
+  flex-wrap: wrap;
+  justify-content: space-between;
+  gap: 0.5rem 1rem;
+  margin: 0;
+  padding: 0;
+}
+
+.legend li { display: flex; align-items: center; gap: 0.5rem; margin: 0 }
+.legend svg { flex: none; width: 3rem; height: 3rem; padding: 2px; border-radius: 8px; background: #f0cb96 }
+.legend p { margin: 0; color: var(--dim); font-size: 0.82rem; line-height: 1.25 }
+.legend strong { display: block; color: var(--chalk) }

@@ -1,0 +1,74 @@
+// The key to the figures, and the rules in full.
+import icons { Icon }
+import widgets/dialog
+import widgets/shortcuts
+import ./court { Square }
+import ./keys
+import ./picture/figure { Figure }
+import ./point { Point }
+import ./position { Habit, Player, Role }
+import ./scene { Actor }
+
+pub view Legend() {
+  <ul class="legend" aria-label="Who's who">
+    <Sample
+      role={:shooter}
+      habit={:rookie}
+      name="Shooter"
+      note="Get him the ball, with no red beside him"
+    />
+    <Sample role={:defender} habit={:rookie} name="Rookie" note="Steps the way you look"/>
+    <Sample role={:defender} habit={:veteran} name="Veteran" note="Steps the other way"/>
+    <Sample
+      role={:defender}
+      habit={:sophomore}
+      name="Sophomore"
+      note="Fooled once, then a veteran"
+    />
+  </ul>
+}
+
+view Sample(role: Role, habit: Habit, name: Str, note: Str) {
+  live player = Player { role, habit, square: Square { column: 0, row: 0 } }
+
+  <li>
+    <svg viewBox="-45 -50 90 100" aria-hidden="true">
+      <Figure actor={Actor { player: @player, at: Point {}, gaze: Point { x: 1.0 } }} who={3}/>
+    </svg>
+    <p><strong>{name}</strong>{note}</p>
+  </li>
+}
+
+pub view Help(on.close) {
+  <dialog.Dialog class="help" aria-label="How to play" on.close={on.close()}>
+    <header>
+      <h2>"How to play"</h2>
+      <button class="ghost icon" aria-label="Close" on.click={on.close()}>
+        <Icon name={icons.x}/>
+      </button>
+    </header>
+    <p>
+      "You're the blue team, with four passes on the clock. Get the ball to the shooter while no defender is on the eight squares around him. Par is the fewest passes that will do it."
+    </p>
+    <ol>
+      <li>
+        <strong>"Look one way. "</strong>
+        "A player sees the passer's face unless he's behind the passer's head, or someone stands exactly in between. Those squares are shaded."
+      </li>
+      <li>
+        <strong>"Everyone who sees it steps, "</strong>
+        "on both teams, as his habit says. He stays put if that square is off the court, has someone on it now, or is wanted by another player."
+      </li>
+      <li>
+        <strong>"Pass another way. "</strong>
+        "The first player on that line takes the ball, whichever team he's on."
+      </li>
+    </ol>
+    <Legend/>
+    <h3>"Controls"</h3>
+    <p>
+      "Click or tap the court once to look, and again to pass. To look somewhere else, click the passer. You can also use the pads, or the keys around S to look and the keys around K to pass."
+    </p>
+    <shortcuts.Sheet commands={keys.tools}/>
+  </dialog.Dialog>
+}

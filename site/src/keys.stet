@@ -1,0 +1,63 @@
+// The keyboard. The left hand looks, and the right hand passes.
+import widgets/shortcuts { Command, Keys }
+import ./court { Direction }
+import ./game { Gesture }
+
+pub type Action = aim(Gesture) | undo | restart | hint
+
+table look_key(direction: Direction) -> Keys {
+  :up_left    => "q"
+  :up         => "w"
+  :up_right   => "e"
+  :left       => "a"
+  :right      => "d"
+  :down_left  => "z"
+  :down       => "x"
+  :down_right => "c"
+}
+
+table throw_key(direction: Direction) -> Keys {
+  :up_left    => "u"
+  :up         => "i"
+  :up_right   => "o"
+  :left       => "j"
+  :right      => "l"
+  :down_left  => "m"
+  :down       => ","
+  :down_right => "."
+}
+
+pub fn key_for(gesture: Gesture) -> Keys {
+  match gesture {
+    :look(direction) => look_key(direction)
+    :throw(direction) => throw_key(direction)
+  }
+}
+
+pub const tools: List<Command<Action>> = [
+  Command { id: Action.undo, label: "Undo", keys: "backspace" },
+  Command { id: Action.restart, label: "Restart", keys: "r" },
+  Command { id: Action.hint, label: "Hint", keys: "h" },
+]
+
+fn aiming(gesture: Gesture) -> Command<Action> {
+  Command { id: Action.aim(gesture), label: "Aim", keys: key_for(gesture) }
+}
+
+const commands: List<Command<Action>> = tools
+  + Direction.all.map(direction => aiming(:look(direction)))
+  + Direction.all.map(direction => aiming(:throw(direction)))
+
+var listener = shortcuts.Listener()
+
+pub fn press(event: KeyEvent) {
+  // A key that's held down would otherwise go through both hints, or every Undo.
+  if event.repeat { return }
+  pressed = @listener.press(event, commands) else return
+  match pressed {
+    :aim(gesture) => game.make(gesture)
+    :undo => game.undo()
+    :restart => game.rewind_to(0)
+    :hint => game.ask_for_hint()
+  }
+}

@@ -3,6 +3,7 @@ import ./bench { Bench, Scoreboard }
 import ./chooser { Chooser }
 import ./help { Help, Legend }
 import ./keys
+import ./speaker
 import ./stage { Stage }
 
 view Page() {
@@ -17,6 +18,14 @@ view Page() {
       </button>
       <button class="ghost" aria-label="How to play" on.click={@is_reading_help = true}>
         <Icon name={icons.circle_help}/><span>"How to play"</span>
+      </button>
+      <button
+        class="ghost icon"
+        aria-label="Sound"
+        aria-pressed={speaker.is_on}
+        on.click={speaker.toggle()}
+      >
+        <Icon name={if speaker.is_on { icons.volume_2 } else { icons.volume_x }}/>
       </button>
     </header>
     <main>

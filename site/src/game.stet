@@ -107,9 +107,9 @@ fn throw(direction: Direction) {
   clear_aim()
   if @status == :scored {
     save_stars()
-    projector.show([:last_pass, :open, :rewind, :replay, :shot], @possession.passes.size)
+    projector.show([:last_pass, :open, :rewind, :replay, :shot], @possession.passes)
   } else {
-    projector.show([:last_pass], @possession.passes.size)
+    projector.show([:last_pass], @possession.passes)
   }
 }
 
@@ -121,7 +121,7 @@ fn save_stars() {
 
 pub fn replay() {
   if @status == :scored {
-    projector.show([:rewind, :replay, :shot], @possession.passes.size)
+    projector.show([:rewind, :replay, :shot], @possession.passes)
   }
 }
 

@@ -30,6 +30,7 @@ body { margin: 0; background: var(--night) }
 
 .app button:not(.primary, .ghost, .pad *) { border: 1px solid var(--edge); background: #252a4a }
 .app button:not(.primary, .pad *, :disabled):hover { background: var(--edge) }
+.masthead button[aria-pressed] { color: inherit; background: none }
 .masthead h1 span { color: var(--look) }
 
 .app > main {

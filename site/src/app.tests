@@ -34,7 +34,9 @@ test "a steal is explained, and can be taken back" {
   make_move(tab, "left", "up-right")
   expect play_by_play(tab) == ["Look ← Pass ↗ Stolen on F5"]
   expect coach(tab) == "The rookie was still in the lane."
-  tab.click("Undo")
+  expect not tab.is_visible("Look left")
+  tab.click("Take back that pass")
+  expect tab.is_visible("Look left")
   expect play_by_play(tab) == [] and clock(tab) == "4 passes left"
   expect place_of(tab, "rookie teammate on C4") == "translate(250.0 350.0)"
 }

@@ -3,7 +3,7 @@ import icons { Icon }
 import ./game
 import ./pads { Pads }
 import ./possession { clock }
-import ./result { ResultCard }
+import ./result { ResultCard, TurnoverCard }
 import ./words
 
 pub view Scoreboard() {
@@ -27,7 +27,13 @@ pub view Scoreboard() {
 pub view Bench() {
   <section class="bench">
     <p class="coach" role="status" class.alarm={game.notice is not none}>{coach()}</p>
-    if game.status == :scored and not game.is_ball_in_air { <ResultCard/> } else { <Pads/> }
+    if game.status == :live or game.is_ball_in_air {
+      <Pads/>
+    } else if game.status == :scored {
+      <ResultCard/>
+    } else {
+      <TurnoverCard/>
+    }
     <div class="tools">
       <button disabled={not game.can_undo} on.click={game.undo()}>
         <Icon name={icons.undo_2}/>"Undo"

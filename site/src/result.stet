@@ -1,4 +1,4 @@
-// What takes the place of the pads once a play has been won.
+// What takes the place of the pads once a possession is over.
 import icons { Icon }
 import ./game
 import ./navigation
@@ -25,4 +25,11 @@ pub view ResultCard() {
 
 view Award(is_earned: Bool, label: Str) {
   <li class.earned={is_earned}><Icon name={icons.star}/>{label}</li>
+}
+
+pub view TurnoverCard() {
+  <div class="turnover">
+    <p>"Turnover"</p>
+    <button class="primary" autofocus on.click={game.undo()}>"Take back that pass"</button>
+  </div>
 }

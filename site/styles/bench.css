@@ -80,15 +80,17 @@
 .tools { display: flex; gap: 0.5rem }
 .tools button { flex: 1; min-height: 2.5rem }
 
-/* The result is as tall as the pads, so that nothing moves when it takes their place. */
-.pads, .result { min-height: 11.25rem }
+/* A card is as tall as the pads, so that nothing moves when it takes their place. */
+.pads, .result, .turnover { min-height: 11.25rem }
 .result { display: grid; grid-template: 1fr auto / 1fr 1fr; gap: 0.5rem }
 .result ul { grid-column: 1 / -1; display: flex; margin: 0; padding: 0; border-radius: 14px; background: var(--panel) }
 .result li { flex: 1; display: grid; place-content: center; justify-items: center; gap: 0.3rem; margin: 0; color: var(--dim); font-size: 0.85rem }
 .result li svg { width: 3.2rem; height: 3.2rem; stroke-width: 1.2 }
 .result .earned { color: var(--look); font-weight: 600 }
 .result .earned svg { fill: currentColor; filter: drop-shadow(0 0 10px #ffd84a80) }
-.result button { min-height: 2.75rem }
+.result button, .turnover button { min-height: 2.75rem }
+.turnover { display: grid; place-content: center; gap: 0.75rem; border-radius: 14px; background: var(--panel); text-align: center }
+.turnover p { margin: 0; color: #ff5468; font: italic 800 2.2rem/1 var(--font-heading); text-transform: uppercase }
 
 /* The play-by-play has a line for each pass on the clock. */
 .play-by-play { margin: 0; padding: 0; list-style: none; counter-reset: pass; font-size: 0.85rem }

@@ -76,3 +76,11 @@ test "the clock runs out after four passes" {
   expect clock(tab) == "0 passes left"
   expect coach(tab) == "That was the last pass, and the shooter didn't get an open shot."
 }
+
+test "the page and its playbook fit a narrow screen" {
+  tab = open_tab("/?play=24")
+  tab.resize(each(320, 390, 820), 800)
+  expect not tab.overflows_horizontally(css("html"))
+  tab.click("Playbook")
+  expect not tab.overflows_horizontally(css("dialog"))
+}

@@ -40,7 +40,7 @@ body { margin: 0; background: var(--night) }
   gap: 0.75rem 1.5rem;
 }
 
-.stage { position: relative; container-type: inline-size; overflow: hidden; border-radius: 14px; box-shadow: 0 1rem 3rem #0008 }
+.stage { position: relative; container-type: inline-size; overflow: hidden; border-radius: 14px }
 .stage > svg { display: block; width: 100%; user-select: none }
 .stage { grid-area: 1 / 1 / 3 / 2; align-self: start }
 .stage.aiming > svg { cursor: crosshair; touch-action: none }

@@ -1,10 +1,14 @@
 import icons { Icon }
+import site
 import ./bench { Bench, Scoreboard }
 import ./chooser { Chooser }
 import ./help { Help, Legend }
 import ./keys
 import ./speaker
 import ./stage { Stage }
+
+// The released site works in any folder.
+const config = site.Config { base: "./" }
 
 view Page() {
   var is_choosing = false

@@ -18,7 +18,7 @@ pub view Chooser(on.close) {
       </button>
     </header>
     <div class="pickup">
-      <p><strong>"Pickup game"</strong>" A new five-on-five play, every time."</p>
+      <p><strong>"Pickup game."</strong>" A new five-on-five play, every time."</p>
       for level in Level.all {
         <button
           on.click={

@@ -1,9 +1,10 @@
 // The moving pictures. Each is a function from a time to a scene, so it can run at any speed.
 import math { pi }
+import ./court { Direction }
 import ./pass { Pass }
 import ./point { Point, center_of, heading_of, hoop }
-import ./position { Position }
-import ./scene { Scene, hands_of, still }
+import ./position { Player, Position }
+import ./scene { Actor, Scene, hands_of, still }
 
 // A pass is shown slowly as it's made. A winning play is then rewound, run again at full speed, and
 // finished with the shot.
@@ -57,32 +58,33 @@ fn end_of(pass: Pass) -> Point {
 }
 
 fn passing(pass: Pass, progress: F64) -> Scene {
-  stepping = portion(progress, step_begins, throw_begins)
-  flying = portion(progress, throw_begins, 1.0)
   var scene = still(pass.before, pass.move.look)
   for who, player in pass.stepped.players {
-    edit actor = scene.actors[who]
-    if player.square == actor.player.square {
-      // Someone who's blocked starts his step, and bounces back.
-      if pass.before.reaction_of(actor.player, pass.move.look) is some(way) {
-        actor.at = actor.at.moved(heading_of(way), 24.0 * arc(stepping))
-      }
-    } else {
-      actor.at = actor.at.toward(center_of(player.square), ease(stepping))
-      actor.at.y -= 14.0 * arc(stepping)
-    }
-
-    if stepping == 1.0 { actor.player = player }
+    way = pass.before.reaction_of(pass.before.players[who], pass.move.look) else continue
+    step(edit scene.actors[who], way, player, portion(progress, step_begins, throw_begins))
   }
 
-  catch_at = if pass.taker is none { end_of(pass) } else { hands_of(end_of(pass)) }
-  scene.ball = scene.ball.toward(catch_at, flying)
+  // The ball leaves the hip, flies along the line itself, and arrives at the hip.
+  flying = portion(progress, throw_begins, 1.0)
+  from = center_of(pass.before.ball())
+  on_line = from.toward(end_of(pass), flying)
+  is_lost = pass.taker is none and flying > 0.5
+  scene.ball = if is_lost { on_line } else { hands_of(on_line).toward(on_line, arc(flying)) }
   scene.ball_scale = 1.0 + 0.25 * arc(flying)
-  scene.trail = [
-    center_of(pass.before.ball()),
-    center_of(pass.before.ball()).toward(end_of(pass), flying),
-  ]
+  scene.trail = [from, on_line]
   scene
+}
+
+// Someone who's blocked starts his step, and bounces back.
+fn step(edit actor: Actor, way: Direction, after: Player, progress: F64) {
+  if after.square == actor.player.square {
+    actor.at = actor.at.moved(heading_of(way), 24.0 * arc(progress))
+  } else {
+    actor.at = actor.at.toward(center_of(after.square), ease(progress))
+    actor.at.y -= 14.0 * arc(progress)
+  }
+
+  if progress == 1.0 { actor.player = after }
 }
 
 // The whole play, one pass after another.
@@ -101,9 +103,9 @@ fn shooting(position: Position, progress: F64) -> Scene {
   flying = portion(progress, 0.1, swish_begins)
   dropping = portion(progress, swish_begins, 1.0)
 
-  // The ball comes down on the hoop from above, and falls through to the floor.
+  // The ball comes down on the hoop from above, and falls through the net.
   scene.ball = scene.ball.toward(hoop, flying)
-  scene.ball.y += 66.0 * ease(dropping) - 60.0 * arc(flying * flying)
+  scene.ball.y += 44.0 * ease(dropping) - 60.0 * arc(flying * flying)
   scene.ball_scale = 1.0 + 1.1 * arc(flying)
   for edit actor in scene.actors { actor.gaze = actor.at.heading_to(scene.ball) }
 

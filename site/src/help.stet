@@ -53,11 +53,11 @@ pub view Help(on.close) {
     <ol>
       <li>
         <strong>"Look one way. "</strong>
-        "A player sees the passer's face unless he's behind the passer's head, or someone stands exactly in between. Those squares are shaded."
+        "A player sees the passer's face unless he's behind the passer's head, or someone stands exactly in between. The squares that can't see it are shaded."
       </li>
       <li>
         <strong>"Everyone who sees it steps, "</strong>
-        "on both teams, as his habit says. He stays put if that square is off the court, has someone on it now, or is wanted by another player."
+        "on both teams, as his habit says. He stays put if that square is off the court, has someone on it now, or is wanted by another player. A black bar marks a step that's blocked."
       </li>
       <li>
         <strong>"Pass another way. "</strong>

@@ -7,6 +7,7 @@ import ./picture/chalk
 import ./picture/figure { Ball, Figure }
 import ./point { Point }
 import ./projector
+import ./words
 
 // The first press on the court is the look, and the second is the throw.
 fn gesture_at(event: PointerEvent) -> Gesture? {
@@ -79,7 +80,19 @@ pub view Stage() {
       if projector.reel == :open { <chalk.ShootingRoom position={game.position}/> }
       <polyline class="trail" points={game.picture.trail.map(point => point.text()).join(" ")}/>
       for who, actor in game.picture.actors key who { <Figure actor={actor} who={who}/> }
-      <Ball at={game.picture.ball} scale={game.picture.ball_scale}/>
+      if game.shown_look is some(look) { <chalk.Steps position={game.position} look={look}/> }
+      <g
+        role="img"
+        aria-label={
+          if game.is_aiming {
+            "The ball, on {words.square_name(game.position.ball())}"
+          } else {
+            "The ball"
+          }
+        }
+      >
+        <Ball at={game.picture.ball} scale={game.picture.ball_scale}/>
+      </g>
       <arena.Net/>
       if @is_celebrating { <arena.Confetti/> }
     </svg>
@@ -106,5 +119,4 @@ view Preview() {
       <chalk.Lanes from={@now.ball()} look={look} pointed={game.shown_throw}/>
     }
   </g>
-  if game.shown_look is some(look) { <chalk.Steps position={@now} look={look}/> }
 }

@@ -63,7 +63,7 @@
 }
 
 .pad button span { display: grid }
-.pad kbd { all: unset; position: absolute; right: 4px; bottom: 1px; font-size: 0.62rem; opacity: 0.6 }
+.pad kbd { all: unset; position: absolute; right: 4px; bottom: 1px; font: 700 0.68rem ui-monospace, monospace; opacity: 0.7 }
 .pad button svg { width: 1.4rem; height: 1.4rem; stroke-width: 2.6 }
 .pad.current button:not(.unavailable) { border-color: color-mix(in srgb, var(--tone) 55%, var(--panel)) }
 .pad button.unavailable { color: #596089; background: none; cursor: not-allowed }
@@ -81,7 +81,7 @@
 .tools button { flex: 1; min-height: 2.5rem }
 
 /* A card is as tall as the pads, so that nothing moves when it takes their place. */
-.pads, .result, .turnover { min-height: 11.25rem }
+.pads, .result, .turnover { min-height: 11.75rem }
 .result { display: grid; grid-template: 1fr auto / 1fr 1fr; gap: 0.5rem }
 .result ul { grid-column: 1 / -1; display: flex; margin: 0; padding: 0; border-radius: 14px; background: var(--panel) }
 .result li { flex: 1; display: grid; place-content: center; justify-items: center; gap: 0.3rem; margin: 0; color: var(--dim); font-size: 0.85rem }

@@ -47,15 +47,15 @@
 .ball path { fill: none; stroke: #3a1a08; stroke-width: 1.8 }
 
 /* The coach's chalk. */
-.shadows rect { fill: #1d1460; opacity: 0; transition: opacity 0.15s; shape-rendering: crispEdges }
+.shadows rect { fill: #06143f; opacity: 0; transition: opacity 0.15s; shape-rendering: crispEdges }
 .shadows .blind { opacity: 0.4 }
 .chevrons { fill: none; stroke: #d99a00; stroke-width: 5; stroke-linecap: round }
 .room { fill: none; stroke-width: 5; stroke-dasharray: 16 12; stroke-linecap: round }
-.room.guarded { stroke: #c4162b }
-.room.open { stroke: #03a04e }
+.room.guarded { stroke: #e0142e }
+.room.open { stroke: #00b85a; stroke-dasharray: none }
 .step { stroke-linecap: round; stroke-linejoin: round }
-.arrow, .blocked { fill: none; stroke: var(--team); stroke-width: 7 }
-.blocked { stroke: var(--ink) }
+.arrow { fill: none; stroke: var(--team); stroke-width: 7 }
+.blocked { fill: var(--ink); stroke: #fff; stroke-width: 2.5 }
 .landing circle { fill: var(--team); stroke: #fff; stroke-width: 3 }
 .lane { stroke: #5c2a06; stroke-width: 6; stroke-linecap: round; stroke-dasharray: 0 18; opacity: 0.6 }
 .lane.pointed { stroke: #f25c05; stroke-width: 11; stroke-dasharray: 16 20; opacity: 1 }

@@ -77,11 +77,15 @@ view Step(player: Player, way: Direction, landing: Square) {
 
   <g class="step {player.role.name}">
     if landing == player.square {
-      <path class="blocked" d="M 34 0 H 54 m 0 -13 v 26" transform={pointing(player.square, way)}/>
+      <path
+        class="blocked"
+        d="M 32 -4 H 45 V -16 H 54 V 16 H 45 V 4 H 32 Z"
+        transform={pointing(player.square, way)}
+      />
     } else {
       <path
         class="arrow"
-        d="M 34 0 H {@reach} m -12 -11 l 12 11 l -12 11"
+        d="M 42 0 H {@reach} m -12 -11 l 12 11 l -12 11"
         transform={pointing(player.square, way)}
       />
       <g

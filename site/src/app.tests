@@ -84,3 +84,16 @@ test "the page and its playbook fit a narrow screen" {
   tab.click("Playbook")
   expect not tab.overflows_horizontally(css("dialog"))
 }
+
+test "a shooter who catches the ball while he's guarded has to pass it on" {
+  tab = open_tab("/?play=21")
+  make_move(tab, "right", "left")
+  expect play_by_play(tab) == ["Look → Pass ← Shooter guarded on B5"]
+  expect coach(tab) == "The shooter is guarded, so he has to pass. Choose where he looks."
+  expect tab.count(css("[aria-label='The ball, on B5']")) == 1
+}
+
+test "random clicks and keys never break the page" {
+  set_time_limit(120s)
+  open_tab("/?play=19").run_random_steps(80)
+}

@@ -32,10 +32,6 @@ pub fn Position.of(players: [Player], passer: Int) -> Position? {
 
 pub fn Position.ball(self) -> Square { @players[@passer].square }
 
-pub fn Position.is_taken(self, square: Square) -> Bool {
-  @players.any(player => player.square == square)
-}
-
 // Whether another player stands between this square and the passer.
 pub fn Position.is_screened(self, square: Square) -> Bool {
   @players.any(player => player.square.is_between(@ball(), square))

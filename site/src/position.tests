@@ -63,3 +63,35 @@ test "the order of the players makes no difference" (seed: Seed, look: Direction
   reversed = Position.of(position.players.reversed(), 9) else panic("it's the same position")
   expect reversed.after_glance(look).players.reversed() == position.after_glance(look).players
 }
+
+// Walks from the passer to the square by fractions of the way, and compares angles.
+fn sees_by_walking(position: Position, look: Direction, square: Square) -> Bool {
+  ball = position.ball()
+  (dx, dy) = (square.column - ball.column, square.row - ball.row)
+  if dx == 0 and dy == 0 { return false }
+  turn = F64(dy).atan2(F64(dx)) - F64(look.dy).atan2(F64(look.dx))
+  if turn.cos() < -0.001 { return false }
+  for parts in 2..court.columns {
+    for part in 1..parts {
+      if dx * part % parts != 0 or dy * part % parts != 0 { continue }
+      on_the_way = Square {
+        column: ball.column + dx * part / parts,
+        row: ball.row + dy * part / parts,
+      }
+
+      if position.players.any(player => player.square == on_the_way) { return false }
+    }
+  }
+
+  true
+}
+
+test "who can see the passer's face agrees with a plain model" (seed: Seed, look: Direction) {
+  position = crowded(seed)
+  for column in 0..court.columns {
+    for row in 0..court.rows {
+      square = Square { column, row }
+      expect position.shows_face(look, square) == sees_by_walking(position, look, square)
+    }
+  }
+}

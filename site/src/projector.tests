@@ -40,3 +40,13 @@ test "a restart stops the film, whenever it comes" {
   expect place_of(tab, "rookie defender on F5") == "translate(550.0 450.0)"
   expect tab.count(css(".headline")) == 0 and clock(tab) == "4 passes left"
 }
+
+test "the replay of a longer play begins at the start, and traces every pass" {
+  tab = open_tab("/?play=4")
+  make_move(tab, "right", "up-left")
+  make_move(tab, "left", "down-left")
+  expect becomes_true(2s, () => tab.is_visible("Full speed"))
+  expect place_of(tab, "rookie shooter on D5") == "translate(350.0 450.0)"
+  wait(3s)
+  expect tab.attribute(css(".trail"), "points") == "750.0 550.0 450.0 250.0 250.0 450.0"
+}

@@ -77,3 +77,12 @@ test "a press that's dragged off the picture chooses nothing" {
   tab.pointer_up()
   expect coach(tab) == "Choose where to look, on the court or on the pad."
 }
+
+test "the box around the shooter shows where he'll be, and whether he'll be open" {
+  tab = open_tab("/?play=7")
+  expect tab.attribute(css(".room.guarded"), "transform") == "translate(650.0 250.0)"
+  tab.hover("Look right")
+  expect tab.attribute(css(".room.guarded, .room.open"), "transform") == "translate(550.0 250.0)"
+  expect tab.count(css(".room.open")) == 1
+  expect lands_on(tab, "shooter", "F3") and lands_on(tab, "defender", "H2")
+}

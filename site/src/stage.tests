@@ -86,3 +86,22 @@ test "the box around the shooter shows where he'll be, and whether he'll be open
   expect tab.count(css(".room.open")) == 1
   expect lands_on(tab, "shooter", "F3") and lands_on(tab, "defender", "H2")
 }
+
+// An SVG angle runs clockwise from the right, so up-left is 225 degrees and up-right is 315.
+test "the eyes, the beam, the lane and the arrows all point the way that they say" {
+  tab = open_tab("/")
+  tab.click("Look up-left")
+  tab.hover("Pass up-right")
+  expect tab.attribute(css("g:has(> .chevrons)"), "transform")
+    == "translate(450.0 550.0) rotate(225)"
+  expect tab.attribute(css(".lane.pointed"), "transform") == "translate(450.0 550.0) rotate(315)"
+  expect tab.attribute(css(".teammate .arrow"), "transform") == "translate(250.0 350.0) rotate(225)"
+  expect style_of(tab, "[aria-label='Look up-left'] span").contains("225deg")
+  expect style_of(tab, "[aria-label='rookie teammate on E6'] .pupils").contains("-2.7px -2.7px")
+  expect tab.attribute(css(".blind[data-square=H3]"), "x") == "700"
+  expect tab.attribute(css(".blind[data-square=H3]"), "y") == "200"
+}
+
+fn style_of(tab: BrowserTab, selector: Str) -> Text {
+  tab.attribute(css(selector), "style") else ""
+}

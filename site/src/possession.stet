@@ -16,7 +16,11 @@ pub type Possession { pub readonly start: Position, pub readonly passes: List<Pa
 
 pub fn Possession.new(start: Position) -> Possession { Possession { start, passes: [] } }
 
-pub fn Possession.passes_left(self) -> Int { clock - @passes.size }
+pub fn Possession.passes_left(self) -> Int {
+  claim result + @passes.size == 4
+
+  clock - @passes.size
+}
 
 pub fn Possession.moves(self) -> List<Move> { @passes.map(pass => pass.move) }
 

@@ -30,8 +30,6 @@ fn search(position: Position, passes: Size) -> List<Move>? {
   if position.is_won() { return some([]) }
   if passes == 0 { return none }
   for i, look in Direction.all {
-    invariant is_ruled_out(position, passes, 8 * i)
-
     stepped = position.after_glance(look)
     for j, throw in Direction.all {
       invariant is_ruled_out(position, passes, 8 * i + j)

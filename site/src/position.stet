@@ -1,5 +1,5 @@
 // A frozen moment of a play, what a glance does to it, and where a pass goes.
-import ./court { Direction, Square }
+import ./court { Direction, Square, is_behind, is_part_way }
 
 pub type Role = teammate | shooter | defender
 
@@ -39,6 +39,12 @@ pub fn Position.is_screened(self, square: Square) -> Bool {
 
 // Whether the passer's face can be seen from this square while he looks that way.
 pub fn Position.shows_face(self, look: Direction, square: Square) -> Bool {
+  claim result == can_see(self, look, square)
+
+  // Nobody misses a glance from the next square, or sees one from straight behind the head.
+  claim if @ball().neighbor(look) == square { result }
+  claim if @ball().has_on_line(look.opposite(), square) { not result }
+
   square != @ball() and @ball().has_in_front(look, square) and not @is_screened(square)
 }
 
@@ -87,7 +93,7 @@ pub fn Position.after_glance(self, look: Direction) -> Position {
     (before, after) = (@players[who], result.players[who])
     before.square.distance(after.square) <= 1
       and before.role == after.role
-      and (@shows_face(look, before.square) or after == before)
+      and (can_see(self, look, before.square) or after == before)
   }
 
   targets = @players.map(player => @target_of(player, look))
@@ -159,10 +165,17 @@ pub fn Position.is_won(self) -> Bool {
 
 // The rest of this file states the rule of the glance for the prover, and is never run.
 
+spec fn can_see(position: Position, look: Direction, square: Square) -> Bool {
+  face = position.players[position.passer].square
+  square != face
+    and not is_behind(square, face, look)
+    and every other in position.players { not is_part_way(other.square, face, square) }
+}
+
 // The column and row that a player wants, which may be off the court.
 spec fn wish(position: Position, look: Direction, who: Int) -> (Int, Int) {
   player = position.players[who]
-  way = if not position.shows_face(look, player.square) {
+  way = if not can_see(position, look, player.square) {
     0
   } else if player.habit == :veteran {
     -1
@@ -192,6 +205,6 @@ spec fn follows_rules(position: Position, look: Direction, who: Int, after: Play
     after.square == before.square
   }
 
-  has_learned = before.habit == :sophomore and position.shows_face(look, before.square)
+  has_learned = before.habit == :sophomore and can_see(position, look, before.square)
   has_stepped_right and after.habit == if has_learned { Habit.veteran } else { before.habit }
 }

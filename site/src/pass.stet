@@ -21,6 +21,8 @@ pub type Pass {
   claim @taker == @stepped.first_on_line(@move.throw)
 
 pub fn Pass.new(before: Position, move: Move) -> Pass {
+  claim result.before == before and result.move == move
+
   stepped = before.after_glance(move.look)
   Pass { before, move, stepped, taker: stepped.first_on_line(move.throw) }
 }

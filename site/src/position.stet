@@ -20,6 +20,8 @@ pub type Position { pub readonly players: List<Player>, pub readonly passer: Int
 
 // This is none if two players share a square, or the passer isn't one of ours.
 pub fn Position.of(players: [Player], passer: Int) -> Position? {
+  claim if result is some(made) { made.players == players and made.passer == passer }
+
   if not 0 <= passer < players.size or players[passer].role == :defender { return none }
   for i in 0..players.size {
     for j in 0..i {

@@ -14,7 +14,11 @@ pub type Possession { pub readonly start: Position, pub readonly passes: List<Pa
   claim every i in 1..@passes.size { @passes[i - 1].after() == @passes[i].before }
   claim every pass in @passes { not pass.before.is_won() }
 
-pub fn Possession.new(start: Position) -> Possession { Possession { start, passes: [] } }
+pub fn Possession.new(start: Position) -> Possession {
+  claim result.start == start and result.passes.is_empty()
+
+  Possession { start, passes: [] }
+}
 
 pub fn Possession.passes_left(self) -> Int {
   claim result + @passes.size == 4
@@ -26,12 +30,25 @@ pub fn Possession.moves(self) -> List<Move> { @passes.map(pass => pass.move) }
 
 // Where things stand now, or none if the ball has been lost.
 pub fn Possession.position(self) -> Position? {
+  claim result == if @passes.is_empty() { some(@start) } else { @passes[@passes.size - 1].after() }
+
   last = @passes.last() else return @start
   last.after()
 }
 
 pub fn Possession.status(self) -> Status {
+  spec goes_on = @position() is some(now) and not now.is_won()
   claim (result == :scored) == (@position() is some(now) and now.is_won())
+  claim (result == :live) == (goes_on and @passes.size < 4)
+  claim (result == :out_of_time) == (goes_on and @passes.size == 4)
+  claim (result == :stolen)
+    == (@passes.last() is some(last)
+      and last.taker is some(who)
+      and last.stepped.players[who].role == :defender)
+  claim (result == :out_of_bounds)
+    == (@passes.last() is some(last) and every player in last.stepped.players {
+      not last.before.ball().has_on_line(last.move.throw, player.square)
+    })
 
   now = @position() else {
     is_stolen = @passes.last() is some(last) and last.taker is not none
@@ -45,6 +62,7 @@ pub fn Possession.status(self) -> Status {
 pub fn Possession.make(edit self, move: Move) -> Bool {
   claim result == (old @status() == :live)
   claim if result { @moves() == old @moves() + [move] } else { identical(self, old self) }
+  claim @start == old @start
 
   if @status() != :live { return false }
   now = @position() else return false

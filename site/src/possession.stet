@@ -63,6 +63,9 @@ pub fn Possession.make(edit self, move: Move) -> Bool {
   claim result == (old @status() == :live)
   claim if result { @moves() == old @moves() + [move] } else { identical(self, old self) }
   claim @start == old @start
+  claim if result {
+    old @position() is some(from) and @passes == old @passes + [Pass(from, move)]
+  }
 
   if @status() != :live { return false }
   now = @position() else return false

@@ -18,6 +18,28 @@ pub fn advise(possession: Possession) -> Advice {
     not can_win(now, possession.passes_left())
   }
 
+  // The move is the first of a shortest way to score.
+  claim if result is :make(move)
+      and possession.position() is some(now)
+      and Pass(now, move).after() is some(next) {
+    every passes in 1..=possession.passes_left() {
+      if can_win(now, passes) { can_win(next, passes - 1) }
+    }
+  }
+
+  // Going back as far as it says reaches a position that can be won in time, if the play ever
+  // could.
+  claim if result is :take_back(passes)
+      and possession.status() != :scored
+      and can_win(possession.start, 4) {
+    1 <= passes <= possession.passes.size and could_win(possession, possession.passes.size - passes)
+  }
+
+  // Going back less far doesn't.
+  claim if result is :take_back(passes) {
+    every fewer in 1..passes { not could_win(possession, possession.passes.size - fewer) }
+  }
+
   if possession.position() is some(now) and solve(now, possession.passes_left()) is some(moves) {
     if moves.first() is some(move) { return :make(move) }
   }
@@ -30,4 +52,9 @@ pub fn advise(possession: Possession) -> Advice {
   }
 
   :take_back(made)
+}
+
+// Whether there was still a way to score in time after the first `kept` passes.
+pub spec fn could_win(possession: Possession, kept: Int) -> Bool {
+  can_win(possession.passes[kept].before, 4 - kept)
 }

@@ -38,3 +38,13 @@ test "at a dead end, a hint says how far back to go" with test_tabs {
   tab.click("Hint")
   expect coach(tab) == "There's no way to score from here. Undo 2 passes."
 }
+
+test "after a turnover on the first pass, a hint sends you back to the start" with test_tabs {
+  tab = open_tab("/?play=1")
+  make_move(tab, "left", "up-right")
+  tab.click("Hint")
+  expect coach(tab) == "There's no way to score from here. Undo 1 pass."
+  tab.click("Undo")
+  tab.click("Hint")
+  expect coach(tab).starts_with("Try looking")
+}

@@ -6,6 +6,14 @@ import ./position { Habit, Player, Position }
 
 pub fn drawn(text: Str) -> Position { diagram.parse(text) else panic("the diagram has a mistake") }
 
+// Compares two pictures of a position, whose players may be numbered differently.
+pub fn looks_like(position: Position, drawing: Str) -> Bool {
+  expected = drawn(drawing)
+  position.ball() == expected.ball()
+    and position.players.size == expected.players.size
+    and position.players.all(player => expected.players.has(player))
+}
+
 // A generated Position seldom has many players, so tests generate these instead.
 pub data Seed { number: u32 }
 

@@ -61,3 +61,25 @@ test "the last play is won at the buzzer, and leads on to a pickup game" {
   tab.click("Next play")
   expect heading(tab).starts_with("Hard pickup game · Par 4")
 }
+
+// The players are checked here because a browser deals them by other code than the rules' tests
+// run.
+test "a pickup address that has been shared opens the play that it always has" {
+  tab = open_tab("/?play=hard-42")
+  expect heading(tab) == "Hard pickup game · Par 4 Street Ball No. 42"
+  expect tab.count(css("[aria-label='The ball, on I1']")) == 1
+  for player in [
+    "sophomore teammate on I1",
+    "veteran shooter on I4",
+    "veteran teammate on A3",
+    "veteran teammate on C3",
+    "veteran teammate on G3",
+    "sophomore defender on I2",
+    "sophomore defender on I3",
+    "rookie defender on B3",
+    "rookie defender on F4",
+    "veteran defender on C2",
+  ] {
+    expect place_of(tab, player) is not none
+  }
+}

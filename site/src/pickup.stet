@@ -12,7 +12,9 @@ pub table Level | par: Int | label: Str {
 
 const team_size = 5
 
-// A seed and a level always give the same play, so that a link to it can be shared.
+// A seed and a level always give the same play, so that a link to it can be shared. Draw only with
+// `below`: `random` promises to keep its results from release to release, but not those of
+// `choice`.
 pub fn deal(seed: u32, level: Level) -> Play {
   claim result.par() == level.par
 
@@ -36,11 +38,8 @@ fn propose(edit rng: Rng) -> Position? {
 
   for who in 0..team_size {
     beside = Direction.all.filter_map(direction => players[who].square.neighbor(direction))
-    players.push(Player {
-      role: :defender,
-      habit: any_habit(edit rng),
-      square: try rng.choice(beside),
-    })
+    habit = any_habit(edit rng)
+    players.push(Player { role: :defender, habit, square: beside[rng.below(beside.size)] })
   }
 
   Position.of(players, 0)

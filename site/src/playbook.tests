@@ -20,3 +20,33 @@ test "each play has one shooter, and its own name, under which its stars are sav
     expect entries.count(other => other.name == entry.name) == 1
   }
 }
+
+// A link names a play by its number, and a saved record by its name. So add new plays at the end.
+test "each play keeps its number and its name" {
+  expect entries[..24].map(entry => entry.name) == [
+    "Look Left, Pass Right",
+    "Friendly Fire",
+    "Behind the Screen",
+    "Swing It",
+    "Around the Horn",
+    "Give It Back",
+    "Seen It All",
+    "Reverse Psychology",
+    "Collision Course",
+    "The Extra Defender",
+    "Return to Sender",
+    "Milk the Clock",
+    "Quick Study",
+    "Fool Me Twice",
+    "Two-Man Game",
+    "Blind Side",
+    "Corner to Corner",
+    "Second Helping",
+    "Game One",
+    "Weak Side",
+    "Hot Potato",
+    "Elevator Doors",
+    "Beautiful Game",
+    "Game Seven",
+  ]
+}

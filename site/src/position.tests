@@ -1,11 +1,4 @@
-import ./helpers { Seed, crowded, drawn }
-
-// Compares two pictures of a position, whose players may be numbered differently.
-fn looks_like(position: Position, diagram: Str) -> Bool {
-  expected = drawn(diagram)
-  position.players.size == expected.players.size
-    and position.players.all(player => expected.players.has(player))
-}
+import ./helpers { Seed, crowded, drawn, looks_like }
 
 test "rookies on both teams follow a glance, and veterans go against it" {
   before = drawn("""

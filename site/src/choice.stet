@@ -22,6 +22,14 @@ pub fn Choice.address(self) -> Href {
   }
 }
 
+// What a hint on this play is saved under. A set play goes by its name, as it does in the record.
+pub fn Choice.saved_name(self) -> Text {
+  match self {
+    :set_play(number) => playbook.entries[number - 1].name
+    :pickup(seed, level) => "{level.name}-{seed}"
+  }
+}
+
 pub fn Choice.heading(self) -> Text {
   match self {
     :set_play(number) => "Play {number} of {playbook.entries.size}"

@@ -4,6 +4,7 @@ import ./choice { Choice }
 import ./court { Direction }
 import ./film
 import ./hint
+import ./hinted { Hinted }
 import ./pass { Move }
 import ./possession { Possession }
 import ./projector
@@ -32,8 +33,11 @@ pub var look: Direction? = none
 // The gesture that a click would make, which the court previews.
 var hovered: Gesture? = none
 
-// This lasts through a restart, since the hint isn't forgotten.
+// A hint counts against every score until another play is set up, or the page is reloaded.
 var has_taken_hint = false
+
+// It's saved too until the next score on its play, so that leaving first doesn't shake it off.
+live hinted = storage.slot("hinted", Hinted())
 
 live saved = storage.slot("record", Record())
 pub live best = @saved.value
@@ -106,11 +110,25 @@ fn throw(direction: Direction) {
   if not @possession.make(move) { return }
   clear_aim()
   if @status == :scored {
+    charge_saved_hint()
     save_stars()
     projector.show([:last_pass, :open, :rewind, :replay, :shot], @possession.passes)
   } else {
     projector.show([:last_pass], @possession.passes)
   }
+}
+
+fn remember_hint() {
+  @has_taken_hint = true
+  name = @chosen.saved_name()
+  @hinted.change(it => it.add(name))
+}
+
+fn charge_saved_hint() {
+  name = @chosen.saved_name()
+  if not @hinted.value.has(name) { return }
+  @has_taken_hint = true
+  @hinted.change(it => it.forget(name))
 }
 
 fn save_stars() {
@@ -150,7 +168,7 @@ pub live can_hint = @status != :scored and projector.reel is none
 // This gives away only the look, unless that has been chosen already.
 pub fn ask_for_hint() {
   if not @can_hint { return }
-  @has_taken_hint = true
+  remember_hint()
   looking = @look
   clear_aim()
   match hint.advise(@possession) {

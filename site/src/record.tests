@@ -1,5 +1,6 @@
 import test_tabs { BrowserTab, css, open_blank_tab, open_tab }
 import ./page_helpers { make_move }
+import ./pickup { Level }
 
 with test_tabs
 
@@ -55,4 +56,70 @@ test "a record that can't be read doesn't stop the game" {
   tab.store(:local, "record", `{"best":{"Friendly Fire":99}}`)
   tab.visit("/")
   expect total(tab) == "0 of 72 stars"
+}
+
+test "a hint costs its star through a reload" {
+  tab = open_tab("/?play=3")
+  tab.click("Hint")
+  tab.click("Hint")
+  tab.reload()
+  make_move(tab, "up", "left")
+  expect awards(tab) == ["Scored", "Made par"] and total(tab) == "2 of 72 stars"
+}
+
+test "a hint costs its star after a visit to another play, and a score there doesn't pay for it" {
+  tab = open_tab("/?play=1")
+  tab.click("Hint")
+  tab.click("Playbook")
+  tab.click(css(".tile", showing: "3. Behind the Screen"))
+  make_move(tab, "up", "left")
+  expect awards(tab) == ["Scored", "Made par", "No hints"]
+  tab.back()
+  make_move(tab, "up-left", "up-right")
+  expect awards(tab) == ["Scored", "Made par"] and total(tab) == "5 of 72 stars"
+}
+
+test "a hint costs its star in another tab, and still does in its own" {
+  (one, other) = (open_tab("/?play=3"), open_tab("/?play=3"))
+  one.click("Hint")
+  make_move(other, "up", "left")
+  make_move(one, "up", "left")
+  expect awards(other) == ["Scored", "Made par"] and awards(one) == ["Scored", "Made par"]
+  expect total(one) == "2 of 72 stars"
+}
+
+test "a hint is forgotten once you've scored with it and opened the play afresh" {
+  tab = open_tab("/?play=3")
+  tab.click("Hint")
+  tab.reload()
+  make_move(tab, "up", "left")
+  tab.click("Restart")
+  make_move(tab, "up", "left")
+  expect awards(tab) == ["Scored", "Made par"]
+  tab.reload()
+  make_move(tab, "up", "left")
+  expect awards(tab) == ["Scored", "Made par", "No hints"] and total(tab) == "3 of 72 stars"
+}
+
+test "a hint costs its star even if it can't be saved" {
+  tab = open_tab("/?play=3")
+  tab.set_storage_full(true)
+  tab.click("Hint")
+  make_move(tab, "up", "left")
+  expect awards(tab) == ["Scored", "Made par"]
+}
+
+fn win_pickup(tab: BrowserTab, level: Level) {
+  tab.visit("/?play={level.name}-42")
+  for move in pickup.deal(42, level).solution { make_move(tab, move.look.label, move.throw.label) }
+}
+
+test "a pickup game remembers its own hint, and adds nothing to the record" {
+  set_time_limit(120s)
+  tab = open_tab("/?play=easy-42")
+  tab.click("Hint")
+  win_pickup(tab, :medium)
+  expect awards(tab) == ["Scored", "Made par", "No hints"]
+  win_pickup(tab, :easy)
+  expect awards(tab) == ["Scored", "Made par"] and tab.stored(:local, "record") is none
 }

@@ -1,6 +1,8 @@
 // The half court: its squares, and the eight directions in which to look, step and throw.
 // Row 0 is under the hoop, which is at the top of the screen.
 
+must only panic explicitly
+
 pub const columns = 9
 pub const rows = 7
 

@@ -27,6 +27,9 @@ pub var entry = @chosen.entry()
 pub var possession = Possession(@entry.play.start)
 pub var notice: Notice? = none
 
+// What's proved about par and hints takes it that the possession began at the play's start.
+tested claim @possession.start == @entry.play.start
+
 // The look that has been chosen for this move. It can be changed until the ball is thrown.
 pub var look: Direction? = none
 

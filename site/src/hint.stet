@@ -3,6 +3,8 @@ import ./pass { Move, Pass }
 import ./possession { Possession, clock }
 import ./solver { can_win, solve }
 
+must only panic explicitly
+
 pub type Advice = make(Move) | take_back(passes: Int)
 
 pub fn advise(possession: Possession) -> Advice {

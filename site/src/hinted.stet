@@ -1,6 +1,8 @@
 // The plays on which someone has taken a hint, and hasn't scored since.
 import json { Json }
 
+must only panic explicitly
+
 pub type Hinted { plays: Set<Text> = Set() }
 pub Hinted is Json
 

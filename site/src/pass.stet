@@ -2,6 +2,8 @@
 import ./court { Direction }
 import ./position { Position }
 
+must only panic explicitly
+
 // The passer never throws where he looks.
 pub data Move { look: Direction, throw: Direction } where look != throw
 

@@ -4,6 +4,8 @@ import ./position { Position }
 import ./possession { clock }
 import ./solver { can_win, solve, wins }
 
+must only panic explicitly
+
 pub type Play { pub readonly start: Position, pub readonly solution: List<Move> }
   claim 1 <= @solution.size <= 4 and wins(@start, @solution)
   // No solution is shorter.

@@ -5,6 +5,8 @@ import ./play { Play }
 import ./possession { Possession }
 import ./solver { can_win, wins }
 
+must only panic explicitly
+
 pub fn make_solution(play: Play) -> Possession {
   claim result.status() == :scored and result.passes.size == play.par()
 

@@ -1,6 +1,8 @@
 // A frozen moment of a play, what a glance does to it, and where a pass goes.
 import ./court { Direction, Square, is_behind, is_part_way }
 
+must only panic explicitly
+
 pub type Role = teammate | shooter | defender
 
 // A rookie follows every glance that he sees, and a veteran goes against it. A sophomore follows
@@ -69,6 +71,8 @@ fn Position.target_of(self, player: Player, look: Direction) -> Square? {
 // Everyone steps at once. So a player stays put if someone is standing on the square that he wants,
 // or if someone else wants it too, and it never matters who comes first in the list.
 fn Position.landing(self, targets: [Square?], who: Int) -> Square {
+  proved require 0 <= who < @players.size and targets.size == @players.size
+
   here = @players[who].square
   target = targets[who] else return here
   for other in 0..@players.size {

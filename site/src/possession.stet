@@ -2,6 +2,8 @@
 import ./pass { Move, Pass }
 import ./position { Position }
 
+must only panic explicitly
+
 pub const clock = 4
 
 pub type Status = live | scored | stolen | out_of_bounds | out_of_time

@@ -8,6 +8,10 @@ pub type Stars = Int where 0 <= it <= 3
 pub data Result { is_par: Bool, is_unaided: Bool }
 
 pub fn Result.stars(self) -> Stars {
+  claim (result == 3) == (@is_par and @is_unaided)
+  claim (result == 2) == (@is_par != @is_unaided)
+  claim (result == 1) == (not @is_par and not @is_unaided)
+
   1 + (if @is_par { 1 } else { 0 }) + (if @is_unaided { 1 } else { 0 })
 }
 
@@ -24,6 +28,9 @@ pub fn Record.add(edit self, name: Str, stars: Stars) {
 
   // A worse result never costs a star, on this play or on another.
   claim every other, earned in old @best { @stars(other) >= earned }
+
+  // Nor does it earn one on another play.
+  claim every other: Text { other == name or @stars(other) == old @stars(other) }
 
   @best[name] = max(stars, @stars(name))
 }

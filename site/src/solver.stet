@@ -3,6 +3,8 @@ import ./court { Direction }
 import ./pass { Move, Pass }
 import ./position { Position }
 
+must only panic explicitly
+
 // Whether these moves keep the ball, and free the shooter on the last of them and not before.
 pub spec fn wins(position: Position, moves: [Move]) -> Bool {
   first = moves.first() else return position.is_won()

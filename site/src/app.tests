@@ -100,3 +100,10 @@ test "random clicks and keys never break the page" {
   set_time_limit(120s)
   open_tab("/?play=19").run_random_steps(80)
 }
+
+test "a pass to nobody goes out, and nobody is blamed" {
+  tab = open_tab("/")
+  make_move(tab, "down-right", "down")
+  expect play_by_play(tab) == ["Look ↘ Pass ↓ Out of bounds"]
+  expect coach(tab) == "Nobody was on that line."
+}

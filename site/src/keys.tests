@@ -40,3 +40,11 @@ test "the keys do nothing behind a dialog" {
   for key in ["q", "o", "escape"] { tab.press(key) }
   expect tab.count(css("dialog")) == 0 and clock(tab) == "4 passes left"
 }
+
+test "a key that's held down counts once" {
+  tab = open_tab("/?play=2")
+  tab.key_down("h")
+  tab.key_repeat("h")
+  tab.key_up("h")
+  expect coach(tab) == "Try looking up. Ask again if you want the pass too."
+}

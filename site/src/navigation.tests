@@ -83,3 +83,11 @@ test "a pickup address that has been shared opens the play that it always has" {
     expect place_of(tab, player) is not none
   }
 }
+
+test "a pickup game leads on to another at the same level" {
+  tab = open_tab("/?play=easy-42")
+  for move in pickup.deal(42, :easy).solution { make_move(tab, move.look.label, move.throw.label) }
+  tab.click("Next play")
+  expect tab.address().starts_with("/?play=easy-") and tab.address() != "/?play=easy-42"
+  expect heading(tab).starts_with("Easy pickup game · Par 2") and clock(tab) == "4 passes left"
+}

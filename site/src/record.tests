@@ -1,4 +1,4 @@
-import test_tabs { BrowserTab, css, open_blank_tab, open_tab }
+import test_tabs { BrowserTab, css, open_blank_tab, open_tab, wait }
 import ./page_helpers { make_move }
 import ./pickup { Level }
 
@@ -122,4 +122,27 @@ test "a pickup game remembers its own hint, and adds nothing to the record" {
   expect awards(tab) == ["Scored", "Made par", "No hints"]
   win_pickup(tab, :easy)
   expect awards(tab) == ["Scored", "Made par"] and tab.stored(:local, "record") is none
+}
+
+test "asking for a hint that isn't given costs nothing" {
+  tab = open_tab("/?play=4")
+  for key in ["d", "u", "h"] { tab.press(key) }  // The ball is in the air.
+  wait(1.5s)
+  make_move(tab, "left", "down-left")
+  wait(5s)
+  tab.press("h")
+  expect awards(tab) == ["Scored", "Made par", "No hints"] and tab.stored(:local, "hinted") is none
+}
+
+test "the page reopens at the first gap in the record, or at the first play if there's none" {
+  (gap, address, stars) = each(("Swing It", "/?play=4", 46), ("", "/?play=1", 48))
+  var record = Record()
+  for entry in playbook.entries {
+    if entry.name != gap { record.add(entry.name, 2) }
+  }
+
+  tab = open_blank_tab()
+  tab.store(:local, "record", json.encode(record))
+  tab.visit("/")
+  expect tab.address() == address and total(tab) == "{stars} of 72 stars"
 }

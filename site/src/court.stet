@@ -120,22 +120,4 @@ proof fn products_find_fractions(ax: Int, ay: Int, bx: Int, by: Int) {
     prove 1 <= part < parts
     prove scales(bx - ax, -ax, part, parts) and scales(by - ay, -ay, part, parts)
   }
-
-  prove every n in 2..columns {
-    every k in 1..n {
-      if -ax * n == (bx - ax) * k and -ay * n == (by - ay) * k { ax * by == ay * bx }
-    }
-  }
-
-  prove every n in 2..columns {
-    every k in 1..n {
-      if -ax * n == (bx - ax) * k and ax != bx { ax * bx < 0 }
-    }
-  }
-
-  prove every n in 2..columns {
-    every k in 1..n {
-      if -ay * n == (by - ay) * k and ay != by { ay * by < 0 }
-    }
-  }
 }

@@ -7,7 +7,7 @@ There are 24 set plays, and pickup games at three levels that are dealt at rando
 Click or tap the court once to look, and again to pass. You can also use the two pads, or the keys around S to look and those around K to pass. Backspace undoes, R restarts and H gives a hint.
 
     stet run --watch    # serves it at http://127.0.0.1:8080
-    stet test           # needs Node 22.15 or later, and Chromium
+    stet test           # needs Node 22.15 or later, and Chromium; --scripts needs Python 3.10 too
     stet prove
     stet release        # writes the site to site/dist
 
@@ -27,21 +27,30 @@ The brief is [SPEC.md](SPEC.md). Where it's silent, these were decided here.
 
 ## What's proved
 
-These hold for every position. The prover checks the rules' code, and not what the page draws.
+These hold for every position and every play. The prover checks the rules' code, and not what the page draws or how it calls that code. Nor does it say how long a search takes.
 
 - No two players share a square, and none leaves the court.
-- Given who can see the glance, each player steps, or is blocked, exactly as above. Nobody moves more than one square or changes sides, and someone who can't see the glance is unchanged. Working out who can see it is only tested.
+- The passer's face is seen from exactly the squares that the rule of sight gives. It's always seen from the next square that way, and never from straight behind his head.
+- Each player steps, or is blocked, exactly as above. Nobody moves more than one square or changes sides, and someone who can't see the glance is unchanged.
 - A pass is taken by the nearest player on its line after everyone has stepped, and goes out only if there's none.
-- A possession has at most four passes, and stops at a turnover or an open shot. It counts as a score exactly when the shooter has the ball with no defender beside him.
-- Every play, set or dealt, has a solution within four passes, and its par is the fewest that will do. A set play with no solution stops the build, and the dealer throws one away. That the dealer always finds a play is only tested.
-- The move in a hint keeps the ball and leaves a play that can be won in time, and a hint never calls a position a dead end if it can still be won. How far back it says to go is only tested.
-- Adding a result to the record never lowers any play's stars.
+- A possession has at most four passes, and stops at a turnover or an open shot. It's a score exactly when the shooter has the ball with no defender beside him. It's a steal exactly when a defender took the last pass, out of bounds when nobody was on its line, and out of time when the fourth pass was caught without scoring.
+- Every play, set or dealt, has a solution within four passes. Making its moves in a real possession scores in par, and no possession scores in fewer. A set play with no solution stops the build, and the dealer throws one away. That the dealer always finds a play is only tested.
+- The move in a hint is the first of a shortest way to score. A hint never calls a position a dead end if it can still be won, and at a dead end it says to take back the fewest passes that make it winnable again.
+- Following hints from the start of a play scores in par. From anywhere else in it, even a turnover, five pieces of advice are enough to score, where each is a whole move or how far to go back.
+- A score earns one star, one more if it's marked as par, and one more if it's marked as unaided. Adding it to the record keeps the better result for that play, and changes no other. Noting or forgetting a hint changes only that play. Marking a score, and choosing when to note and forget, are only tested.
+- The rules, the solver and the hints never read outside a list or make a square that's off the court.
 
 ## What's only tested
 
-- Sight, against examples and a plain model.
-- The page: aiming by mouse, finger and keys, the previews, the coach's words, the replay, Undo in the middle of a film, addresses, awarding and saving stars, and fitting a phone.
-- Which sounds go with a pass. Nothing checks how they sound, and they were written without being heard.
+- **Looks.** In all 24 set plays, each figure stands on his square and wears the hair, headband or beard of his habit and the emblem of his role. In three plays that's checked after every pass too. The colors are checked in one play, by test/colors.py.
+- **Addresses.** Each set play keeps its number and its name. A pickup address deals the play that it always has, for 52 seeds at each level, and for hard-42 in the page too. A dealt play is five on five.
+- **Tips.** Each set play's tip is true of every way to make par, though not always of a longer way. A new or reworded tip fails until it has a check in tips.tests.
+- **Diagrams.** Reading a set play from its drawing.
+- **Stars.** Awarding and saving them, and when a hint is charged and forgotten.
+- **The rest of the page.** Aiming by mouse, finger and keys, the previews, the coach's words, the replay, Undo in the middle of a film, and fitting a phone. After each event, the tests also check that the possession belongs to the play that's shown.
+- **Sound.** Which sounds go with a pass. Nothing checks how they sound, and they were written without being heard.
+
+Saved stars and hints are checked at run time as they're read. If they can't be read, the page starts without them.
 
 ## The code
 
@@ -50,12 +59,12 @@ It's all in site/src, and the styles are in site/styles.
 | Part | Files |
 |-|-|
 | The rules | court, position, pass, possession |
-| The puzzles | solver, play, hint, pickup, diagram, playbook, chapters/ |
+| The puzzles | solver, play, hint, playthrough, pickup, diagram, playbook, chapters/ |
 | From rules to pictures, words and sounds | point, aim, scene, film, words, soundtrack |
-| What's addressed and saved | choice, record |
+| What's addressed and saved | choice, record, hinted |
 | The state | game, projector, navigation, keys, speaker |
 | The views | app, stage, bench, pads, result, chooser, help, picture/ |
 
-Only the last two rows have vars or views. To add a play, draw it in one of the chapters.
+Only the last two rows have vars or views. To add a play, draw it after the last one, since links go by number, and give its tip a check. The page never calls playthrough, which is there for its claims.
 
 The page uses Stet's look, icons, dialog and shortcuts. It leaves out extra/undo, because a possession is already its own history, which the replay needs too. It leaves out toasts and tooltips, because the coach's line and the legend stay in view, and work on a touch screen.

@@ -14,3 +14,23 @@ test "a phone on its side shows the whole court" {
   tab.resize(667, 331)
   expect is_in_sight(tab, css("#court"), 331)
 }
+
+// These run from a small phone to a large monitor, either way up, and straddle each change of
+// layout.
+const widths = [320, 390, 544, 545, 667, 800, 801, 932, 1280, 1920]
+const heights = [260, 331, 400, 454, 553, 664, 800, 1100]
+
+test "in any window, all of the court can be seen at once, and is large enough to play on" {
+  set_time_limit(120s)
+  tab = open_tab("/")
+  for width in widths {
+    for height in heights {
+      tab.resize(width, height)
+      court = tab.bounding_box(css("#court"))
+      expect court.height <= F64(height)
+      expect court.width >= 0.6 * F64(min(width, height))
+      expect not tab.overflows_horizontally(css("html, .masthead, .scoreboard, .bench"))
+      expect not court.overlaps(tab.bounding_box(css(".bench")))
+    }
+  }
+}

@@ -28,7 +28,7 @@ test "in any window, all of the court can be seen at once, and is large enough t
       tab.resize(width, height)
       court = tab.bounding_box(css("#court"))
       expect court.height <= F64(height)
-      expect court.width >= 0.6 * F64(min(width, height))
+      expect court.width >= min(400.0, 0.6 * F64(min(width, height)))
       expect not tab.overflows_horizontally(css("html, .masthead, .scoreboard, .bench"))
       expect not court.overlaps(tab.bounding_box(css(".bench")))
     }

@@ -6,14 +6,17 @@ body { margin: 0; background: var(--night) }
   color: var(--chalk);
   background: radial-gradient(120% 70% at 40% 0, #232a55, var(--night) 70%);
 
-  /* The court is as large as the window's height allows. */
-  --court-width: clamp(26rem, (100dvh - 8.75rem) * 960 / 850, 62rem);
-  --side-width: 21rem;
+  /* The court is as large as the window's height allows. It leaves room for the legend if it can,
+     and always for the masthead. */
+  --court-limit: calc((100svh - 4rem) * 960 / 850);
+  --court-width: min(clamp(26rem, (100dvh - 8.75rem) * 960 / 850, 62rem), var(--court-limit));
+  --side-width: min(21rem, 48vw);
+  --gutters: 3.5rem;
 }
 
 .masthead, .app > main {
   box-sizing: border-box;
-  max-width: calc(var(--court-width) + var(--side-width) + 3.5rem);
+  max-width: calc(var(--court-width) + var(--side-width) + var(--gutters));
   margin: 0 auto;
   padding: 0 1rem;
 }

@@ -1,11 +1,11 @@
-/* On a narrow screen everything is in one column, with the pads right under the court. */
+/* On a narrow screen everything is smaller. */
 @media (max-width: 50rem) {
-  .masthead, .app > main { max-width: 40rem; padding: 0 0.5rem }
+  .app { --gutters: 1.5rem }
+  .masthead, .app > main { padding: 0 0.5rem }
   .masthead { height: 3rem }
   .masthead h1 { overflow: hidden; padding-right: 0.2em; font-size: clamp(1rem, 5vw, 1.6rem) }
   .masthead button span, .pad kbd, .play-by-play li:not(:has(span)) { display: none }
-  .app > main { grid-template: none / minmax(0, 1fr); gap: 0.5rem; padding-bottom: 1.5rem }
-  .stage { grid-area: auto }
+  .app > main { gap: 0.5rem; padding-bottom: 1.5rem }
   .scoreboard { gap: 0.3rem 0.5rem; padding: 0.5rem 0.75rem }
   .scoreboard h2 { font-size: 1.3rem }
   .tip { font-size: 0.84rem; line-height: 1.3 }
@@ -14,7 +14,15 @@
   .bench { gap: 0.5rem }
   .coach { min-height: 2.7em; font-size: 0.88rem }
   .pad button { height: 2.6rem }
+  .tools button, .result button { padding-inline: 0.25rem }
   .pads, .result, .turnover { min-height: 10.5rem }
   .legend { display: grid; grid-template-columns: 1fr 1fr }
   .tiles { grid-template-columns: repeat(3, minmax(0, 1fr)) }
+}
+
+/* It's also in one column, with the pads right under the court, unless it's a phone on its side. */
+@media (max-width: 34rem), (max-width: 50rem) and (max-aspect-ratio: 5 / 4) {
+  .masthead, .app > main { max-width: 40rem }
+  .app > main { grid-template: none / minmax(0, 1fr) }
+  .stage { grid-area: auto; justify-self: center; width: min(100%, var(--court-limit)) }
 }

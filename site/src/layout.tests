@@ -1,5 +1,5 @@
 // The court is the game, so it has to be in sight in a window of any shape.
-import test_tabs { BrowserTab, css, open_tab }
+import test_tabs { BrowserTab, becomes_true, css, open_tab }
 
 with test_tabs
 
@@ -33,4 +33,16 @@ test "in any window, all of the court can be seen at once, and is large enough t
       expect not court.overlaps(tab.bounding_box(css(".bench")))
     }
   }
+}
+
+test "on a phone, a winning play runs back where it can be seen" {
+  tab = open_tab("/")
+  tab.resize(375, 553)
+  for (x, y) in [(250.0, 350.0), (750.0, 250.0)] {
+    tab.finger_down(css("#court"), x, y)
+    tab.finger_up()
+  }
+
+  expect becomes_true(3s, () => tab.is_visible("Full speed"))
+  expect is_in_sight(tab, css("#court"), 553)
 }

@@ -1,5 +1,5 @@
 // The court is the game, so it has to be in sight in a window of any shape.
-import test_tabs { BrowserTab, becomes_true, css, open_tab }
+import test_tabs { BrowserTab, becomes_true, css, open_tab, wait }
 
 with test_tabs
 
@@ -45,4 +45,49 @@ test "on a phone, a winning play runs back where it can be seen" {
 
   expect becomes_true(3s, () => tab.is_visible("Full speed"))
   expect is_in_sight(tab, css("#court"), 553)
+}
+
+// Phones either way up, a tablet, a small window, and a laptop that's zoomed in.
+const windows = [(320, 454), (390, 664), (568, 270), (844, 340), (700, 700), (800, 600), (911, 416)]
+
+fn opened_in(width: Int, height: Int) -> BrowserTab {
+  tab = open_tab("/?play=1")
+  tab.resize(width, height)
+  tab.set_frame_rate(10)
+  tab
+}
+
+// Each move is the key for its look, and the key for its pass.
+fn press_moves(tab: BrowserTab, moves: Str) {
+  for move in moves.split(' ') {
+    for key in move.chars { tab.press("{key}") }
+    wait(1.5s)
+  }
+}
+
+test "however a possession ends, the court is in sight, and Enter is ready for what comes next" {
+  set_time_limit(120s)
+  (width, height) = windows[each(0..windows.size)]
+  (moves, headline, next) = each(
+    ("qo", "He's open!", "Next play"),
+    ("ao", "Stolen!", "Take back that pass"),
+    ("c,", "Out of bounds", "Take back that pass"),
+    ("du a. xu a.", "Shot clock!", "Take back that pass"),
+  )
+  tab = opened_in(width, height)
+  press_moves(tab, moves)
+  expect tab.texts(css(".headline")) == [headline]
+  expect is_in_sight(tab, css("#court"), height) and tab.is_focused(next)
+}
+
+test "a play that's run back again can be seen, wherever the page was scrolled to" {
+  set_time_limit(120s)
+  (width, height) = windows[each(0..windows.size)]
+  tab = opened_in(width, height)
+  press_moves(tab, "qo")
+  wait(5s)
+  tab.scroll_by(css("#court"), 0.0, 2000.0)
+  tab.click("Run it back")
+  expect becomes_true(1s, () => tab.is_visible("Full speed"))
+  expect is_in_sight(tab, css("#court"), height)
 }

@@ -15,6 +15,13 @@ test "a phone on its side shows the whole court" {
   expect is_in_sight(tab, css("#court"), 331)
 }
 
+test "a phone on its side keeps the court in sight while the pads are used" {
+  tab = open_tab("/")
+  tab.resize(667, 331)
+  tab.scroll_by(css("#court"), 0.0, 120.0)
+  expect is_in_sight(tab, css(".pads"), 331) and is_in_sight(tab, css("#court"), 331)
+}
+
 // These run from a small phone to a large monitor, either way up, and straddle each change of
 // layout.
 const widths = [320, 390, 544, 545, 667, 800, 801, 932, 1280, 1920]

@@ -2,6 +2,7 @@
 import icons { Icon }
 import ./game
 import ./navigation
+import ./stage
 
 pub view ResultCard() {
   <div class="result">
@@ -16,10 +17,17 @@ pub view ResultCard() {
         label={if game.result.is_unaided { "No hints" } else { "Took a hint" }}
       />
     </ul>
-    <button on.click={game.replay()}><Icon name={icons.clapperboard}/>"Run it back"</button>
-    <button class="primary" autofocus on.click={navigation.go_to_next()}>
-      "Next play"<Icon name={icons.arrow_right}/>
+    <button
+      on.click={
+        game.replay()
+        stage.bring_into_sight()
+      }
+    >
+      <Icon name={icons.clapperboard}/>"Run it back"
     </button>
+    <NextStep on.click={navigation.go_to_next()}>
+      "Next play"<Icon name={icons.arrow_right}/>
+    </NextStep>
   </div>
 }
 
@@ -30,6 +38,12 @@ view Award(is_earned: Bool, label: Str) {
 pub view TurnoverCard() {
   <div class="turnover">
     <p>"Turnover"</p>
-    <button class="primary" autofocus on.click={game.undo()}>"Take back that pass"</button>
+    <NextStep on.click={game.undo()}>"Take back that pass"</NextStep>
   </div>
+}
+
+// This takes the focus, so that Enter goes on. In a short window that scrolls the page down to it,
+// and away from the court.
+view NextStep(children: view(), ...button) {
+  <button class="primary" autofocus on.mount={stage.bring_into_sight()} ...>children()</button>
 }

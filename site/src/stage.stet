@@ -38,6 +38,8 @@ fn headline() -> Str? {
   }
 }
 
+pub fn bring_into_sight() { Window.scroll_into_view("court") }
+
 pub view Stage() {
   // A gesture is made on release, so that a finger can slide around and preview it first.
   var pressed_by: Int? = none

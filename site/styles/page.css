@@ -43,10 +43,12 @@ body { margin: 0; background: var(--night) }
   gap: 0.75rem 1.5rem;
 }
 
-.stage { position: relative; container-type: inline-size; overflow: hidden; border-radius: 14px }
+.stage { container-type: inline-size; overflow: hidden; border-radius: 14px }
 .stage > svg { display: block; width: 100%; user-select: none }
-.stage { grid-area: 1 / 1 / 3 / 2; align-self: start }
 .stage.aiming > svg { cursor: crosshair; touch-action: none }
+
+/* In a short window, the court stays in sight while the bench scrolls past it. */
+.stage { position: sticky; top: 0; grid-area: 1 / 1 / 3 / 2; align-self: start }
 
 .legend {
   grid-column: 1 / -1;

@@ -24,5 +24,5 @@
 @media (max-width: 34rem), (max-width: 50rem) and (max-aspect-ratio: 5 / 4) {
   .masthead, .app > main { max-width: 40rem }
   .app > main { grid-template: none / minmax(0, 1fr) }
-  .stage { grid-area: auto; justify-self: center; width: min(100%, var(--court-limit)) }
+  .stage { position: relative; grid-area: auto; justify-self: center; width: min(100%, var(--court-limit)) }
 }

@@ -13,6 +13,22 @@ test "each tip is true of every way to make par" {
   for way in ways { expect is_true_of(entry.tip, way.passes, ways) }
 }
 
+test "the tip of Around the Horn is true of a win that leaves a teammate out" {
+  entry = playbook.entries[4]
+  var way = Possession(entry.play.start)
+  for move in [
+    Move { look: :up, throw: :up_left },
+    Move { look: :up_left, throw: :down_right },
+    Move { look: :right, throw: :up_left },
+    Move { look: :up_left, throw: :left },
+  ] {
+    expect way.make(move)
+  }
+
+  expect way.status() == :scored
+  expect is_true_of(entry.tip, way.passes, ways_to_score(Possession(way.start), entry.play.par()))
+}
+
 fn ways_to_score(possession: Possession, limit: Int) -> List<Possession> {
   if possession.status() == :scored { return [possession] }
   var ways = List<Possession>()
@@ -61,9 +77,8 @@ fn is_true_of(tip: Str, passes: [Pass], ways: [Possession]) -> Bool {
     "When two players go for the same square, neither of them gets it." => passes.any(has_collision)
     "Nobody steps off the court, so the edge can hold a player still." =>
       steps.any(step => step.way is some(way) and step.player.square.neighbor(way) is none)
-    // He gets it back on the same square. What's better is that one pass now scores from there.
     "Give the ball up, and you may get it back in a better spot." =>
-      passes.size > 1 and last.before.passer == holders[0]
+      last.before.passer == holders[0] and last.before.ball() != first.before.ball()
     "You'll need all four passes." => passes.size == 4
     "A sophomore wears a green headband. He follows one glance, and then he's a veteran." =>
       steps.any(step => step.player.habit == :sophomore and step.has_followed())

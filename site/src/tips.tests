@@ -1,4 +1,4 @@
-// Each set play's tip promises something about it. This finds every way to make par, by making
+// Each set play's tip promises something about it. This finds every way to score, by making
 // every move in a real possession, and holds the tip to all of them.
 import ./court { Direction, Square }
 import ./pass { Move, Pass }
@@ -6,9 +6,9 @@ import ./playbook
 import ./position { Player }
 import ./possession { Possession }
 
-test "each tip is true of every way to make par" {
+test "each tip is true of every way to score" {
   entry = playbook.entries[each(0..playbook.entries.size)]
-  ways = ways_to_score(Possession(entry.play.start), entry.play.par())
+  ways = ways_to_score(Possession(entry.play.start))
   expect not ways.is_empty()
   for way in ways { expect is_true_of(entry.tip, way.passes, ways) }
 }
@@ -26,19 +26,16 @@ test "the tip of Around the Horn is true of a win that leaves a teammate out" {
   }
 
   expect way.status() == :scored
-  expect is_true_of(entry.tip, way.passes, ways_to_score(Possession(way.start), entry.play.par()))
+  expect is_true_of(entry.tip, way.passes, ways_to_score(Possession(way.start)))
 }
 
-fn ways_to_score(possession: Possession, limit: Int) -> List<Possession> {
+fn ways_to_score(possession: Possession) -> List<Possession> {
   if possession.status() == :scored { return [possession] }
   var ways = List<Possession>()
-  if possession.passes.size == limit { return ways }
   for look in Direction.all {
     for throw in Direction.all {
       var next = copy possession
-      if Move.of(look, throw) is some(move) and next.make(move) {
-        ways.append(ways_to_score(next, limit))
-      }
+      if Move.of(look, throw) is some(move) and next.make(move) { ways.append(ways_to_score(next)) }
     }
   }
 
@@ -54,6 +51,9 @@ fn is_true_of(tip: Str, passes: [Pass], ways: [Possession]) -> Bool {
   (ours, touching) = (players.count(player => player.role != :defender), Set.of(holders).size)
   steps = passes.flat_map(steps_of)
   shooter_step = steps_of(last)[shooter]
+
+  // A tip that teaches a rule, or suggests a way, need only lead to par.
+  is_over_par = ways.any(way => way.passes.size < passes.size)
 
   match tip {
     "A defender is in the lane. Look up-left to draw him out of it, then throw up-right to the shooter with the star." =>
@@ -74,9 +74,10 @@ fn is_true_of(tip: Str, passes: [Pass], ways: [Possession]) -> Bool {
       steps.any(step => step.player.habit == :veteran and step.has_gone_against())
     "To send a veteran one way, look the other." =>
       steps.any(step => step.player.habit == :veteran and step.has_gone_against())
-    "When two players go for the same square, neither of them gets it." => passes.any(has_collision)
-    "Nobody steps off the court, so the edge can hold a player still." =>
-      steps.any(step => step.way is some(way) and step.player.square.neighbor(way) is none)
+    "When two players go for the same square, neither of them gets it." =>
+      is_over_par or passes.any(has_collision)
+    "Nobody steps off the court, so the edge can hold a player still." => is_over_par
+      or steps.any(step => step.way is some(way) and step.player.square.neighbor(way) is none)
     "Give the ball up, and you may get it back in a better spot." =>
       last.before.passer == holders[0] and last.before.ball() != first.before.ball()
     "You'll need all four passes." => passes.size == 4
@@ -85,7 +86,8 @@ fn is_true_of(tip: Str, passes: [Pass], ways: [Possession]) -> Bool {
     "Keep track of who has already been fooled." =>
       steps.any(step => players[step.who].habit == :sophomore and step.has_gone_against())
     "It only takes two of you, back and forth." => touching == 2 and passes.size > 1
-    "Finish with a glance that your own shooter can't see." => shooter_step.way is none
+    "Finish with a glance that your own shooter can't see." =>
+      is_over_par or shooter_step.way is none
     "Send the ball the long way around." =>
       passes.sum(flight) >= 2 * first.before.ball().distance(players[shooter].square)
     "The shooter touches it first, and last." => holders[1] == shooter and passes.size > 1

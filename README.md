@@ -44,7 +44,7 @@ These hold for every position and every play. The prover checks the rules' code,
 
 - **Looks.** In all 24 set plays, each figure stands on his square and wears the hair, headband or beard of his habit and the emblem of his role. In three plays that's checked after every pass too. The colors are checked in one play, by test/colors.py.
 - **Addresses.** Each set play keeps its number and its name. A pickup address deals the play that it always has, for 52 seeds at each level, and for hard-42 in the page too. A dealt play is five on five.
-- **Tips.** Each set play's tip is true of every way to make par, though not always of a longer way. A new or reworded tip fails until it has a check in tips.tests.
+- **Tips.** Each set play's tip is true of every way to score. Three that only teach a rule or suggest a way are held just to the ways that make par. A new or reworded tip fails until it has a check in tips.tests.
 - **Diagrams.** Reading a set play from its drawing.
 - **Stars.** Awarding and saving them, and when a hint is charged and forgotten.
 - **The rest of the page.** Aiming by mouse, finger and keys, the previews, the coach's words, the replay, Undo in the middle of a film, and fitting a phone. After each event, the tests also check that the possession belongs to the play that's shown.

@@ -57,7 +57,7 @@ pub const chapter = Chapter {
     ),
     entry(
       "Around the Horn",
-      "Everybody touches the ball on this one.",
+      "To make par, everybody has to touch the ball.",
       """
         .. .. .. .. .. .. .. .. ..
         .. .. .. .. .. .. .. .. ..

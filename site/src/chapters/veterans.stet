@@ -57,7 +57,7 @@ pub const chapter = Chapter {
     ),
     entry(
       "Return to Sender",
-      "Give the ball up, and you may get it back in a better spot.",
+      "Give the ball up, and take it back once the others have moved.",
       """
         .. .. .. .. .. .. .. .. ..
         .. .. .. .. .. .. Sr .. ..

@@ -23,7 +23,7 @@ The brief is [SPEC.md](SPEC.md). Where it's silent, these were decided here.
 - **Blocking.** Everyone steps at once. A player stays put if the square that he wants is off the court, has someone on it before the step, or is wanted by someone else.
 - **A pass** goes to the first player on its line after the step. A defender steals it, and if there's nobody it goes out.
 - **The shooter is open** if no defender is on the eight squares around him. If he catches the ball while he's guarded, the play goes on.
-- **A hint** costs its star on your next score on that play, even after a restart, a reload or a visit to another play, or in another tab. It goes on counting while you stay on the play. It's forgotten once you've scored and then reloaded or gone to another play, so you can come back for the third star. If the browser can't save, it lasts only while you stay on the play.
+- **A hint** costs its star on your next score on that play, even after a restart, a reload or a visit to another play, or in another tab. It goes on counting while you stay on the play. It's forgotten once you've scored and then reloaded or gone to another play, so you can come back for the third star. If the browser can't save, it counts only in that tab, until a reload.
 
 ## What's proved
 

@@ -109,6 +109,17 @@ test "a hint costs its star even if it can't be saved" {
   expect awards(tab) == ["Scored", "Made par"]
 }
 
+test "a hint that can't be saved still costs its star after a visit to another play" {
+  tab = open_tab("/?play=3")
+  tab.set_storage_full(true)
+  tab.click("Hint")
+  tab.click("Playbook")
+  tab.click(css(".tile", showing: "4. Swing It"))
+  tab.back()
+  make_move(tab, "up", "left")
+  expect awards(tab) == ["Scored", "Made par"]
+}
+
 fn win_pickup(tab: BrowserTab, level: Level) {
   tab.visit("/?play={level.name}-42")
   for move in pickup.deal(42, level).solution { make_move(tab, move.look.label, move.throw.label) }

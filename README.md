@@ -4,7 +4,7 @@ A turn-based basketball puzzle. You get a frozen play and four passes. On each m
 
 There are 24 set plays, and pickup games at three levels that are dealt at random. Each play has its own address to share. A set play earns up to three stars, which are kept in the browser: for scoring, for using the fewest passes (par), and for taking no hints.
 
-Click or tap the court once to look, and again to pass. You can also use the two pads, or the keys around S to look and those around K to pass. Backspace undoes, R restarts and H gives a hint.
+Click or tap the court once to look, and again to pass. You can also use the two pads, or on a QWERTY keyboard, the keys around S to look and those around K to pass. Backspace undoes, R restarts and H gives a hint.
 
     stet run --watch    # serves it at http://127.0.0.1:8080
     stet test           # needs Node 22.15 or later, and Chromium; --scripts needs Python 3.10 too
@@ -12,6 +12,14 @@ Click or tap the court once to look, and again to pass. You can also use the two
     stet release        # writes the site to site/dist
 
 It's written in Stet, whose pages are experimental. It has only been tried in Chromium.
+
+## Questions for the owner
+
+- **Should the keys go by their place, and not their letter?** They go by the letters on the pads. So on a French keyboard the key above S looks down-left, and on a Russian one the letters do nothing. Going by place would mend that, but the pads would then show the wrong letters on those keyboards.
+- **Should a hint cost the third star for good?** Now you can follow hints to a score, reload, and repeat the moves for three stars. Otherwise one hint would put 72 stars out of reach.
+- **Should a veteran go against this glance, or the one before?** The brief says that he remembers "the last trick". He goes against this one.
+- **Should a broken link say so?** An address that names no play, such as `?play=hard-42.` with a full stop, opens your first unwon play without a word.
+- **Should the passes of an unfinished play be saved?** A reload, or going to another play, starts it over.
 
 ## The rules
 
@@ -47,7 +55,8 @@ These hold for every position and every play. The prover checks the rules' code,
 - **Tips.** Each set play's tip is true of every way to score. Three that only teach a rule or suggest a way are held just to the ways that make par. A new or reworded tip fails until it has a check in tips.tests.
 - **Diagrams.** Reading a set play from its drawing.
 - **Stars.** Awarding and saving them, and when a hint is charged and forgotten.
-- **The rest of the page.** Aiming by mouse, finger and keys, the previews, the coach's words, the replay, Undo in the middle of a film, and fitting a phone. After each event, the tests also check that the possession belongs to the play that's shown.
+- **Fitting the window.** The whole court can be seen at once, in 80 shapes of window. In seven of them, it's checked to be in sight when a possession ends and when it's run back. No real phone has been tried.
+- **The rest of the page.** Aiming by mouse, finger and keys, the previews, the coach's words, the replay, and Undo in the middle of a film. After each event, the tests also check that the possession belongs to the play that's shown.
 - **Sound.** Which sounds go with a pass. Nothing checks how they sound, and they were written without being heard.
 
 Saved stars and hints are checked at run time as they're read. If they can't be read, the page starts without them.

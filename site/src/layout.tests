@@ -1,5 +1,6 @@
 // The court is the game, so it has to be in sight in a window of any shape.
-import test_tabs { BrowserTab, becomes_true, css, open_tab, wait }
+import test_tabs { BrowserTab, becomes_true, css, open_blank_tab, open_tab, wait }
+import ./page_helpers { apology }
 
 with test_tabs
 
@@ -97,4 +98,16 @@ test "a play that's run back again can be seen, wherever the page was scrolled t
   tab.click("Run it back")
   expect becomes_true(1s, () => tab.is_visible("Full speed"))
   expect is_in_sight(tab, css("#court"), height)
+}
+
+test "on a phone, a link with a full stop says that it's broken, until the first look" {
+  tab = open_blank_tab()
+  tab.store(:local, "record", `{"best":{"Look Left, Pass Right":3,"Friendly Fire":1}}`)
+  tab.resize(375, 553)
+  tab.visit("/?play=hard-42.")
+  expect tab.address() == "/?play=3" and tab.has_text(css(".eyebrow"), "Play 3 of 24")
+  expect apology(tab) == "That link doesn't lead to a play, so here's play 3 instead."
+  expect is_in_sight(tab, css("[role=alert]"), 553)
+  tab.click("Look up")
+  expect apology(tab) == ""
 }

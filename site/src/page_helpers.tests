@@ -1,5 +1,5 @@
 // What the page tests share.
-import test_tabs { BrowserTab, css, wait }
+import test_tabs { BrowserTab, css, role, wait }
 
 pub fn make_move(tab: BrowserTab, look: Str, throw: Str) {
   tab.click("Look {look}")
@@ -8,6 +8,9 @@ pub fn make_move(tab: BrowserTab, look: Str, throw: Str) {
 }
 
 pub fn coach(tab: BrowserTab) -> Text { tab.texts(css(".coach")).join("") }
+
+// What the page says of a broken link. A screen reader announces an alert.
+pub fn apology(tab: BrowserTab) -> Text { tab.texts(role(:alert)).join("") }
 
 pub fn clock(tab: BrowserTab) -> Text { tab.texts(css(".clock")).join("") }
 

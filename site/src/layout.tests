@@ -1,6 +1,7 @@
 // The court is the game, so it has to be in sight in a window of any shape.
 import test_tabs { BrowserTab, becomes_true, css, open_blank_tab, open_tab, wait }
 import ./page_helpers { apology }
+import ./playbook
 
 with test_tabs
 
@@ -110,4 +111,29 @@ test "on a phone, a link with a full stop says that it's broken, until the first
   expect is_in_sight(tab, css("[role=alert]"), 553)
   tab.click("Look up")
   expect apology(tab) == ""
+}
+
+test "in any window, a broken link's message is in sight, and nothing moves when it goes" {
+  set_time_limit(120s)
+
+  // The longest tip pushes the court the farthest down.
+  longest = playbook.entries.max_by(entry => entry.tip.size) else panic("There are plays.")
+  won = playbook.entries.filter(entry => entry.name != longest.name)
+  tab = open_blank_tab()
+  tab.store(:local, "record", "\{\"best\":\{{won.map(it => "\"{it.name}\":1").join(",")}}}")
+  tab.visit("/?play=25")
+  expect tab.is_visible(longest.name)
+  for width in widths {
+    for height in heights {
+      tab.resize(width, height)
+      expect is_in_sight(tab, css("[role=alert]"), height)
+      expect not tab.overflows_horizontally(css("html, [role=alert]"))
+    }
+  }
+
+  (width, height) = windows[0]
+  tab.resize(width, height)
+  before = tab.bounding_boxes(css("#court, .pads"))
+  tab.press("w")
+  expect apology(tab) == "" and tab.bounding_boxes(css("#court, .pads")) == before
 }

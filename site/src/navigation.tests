@@ -1,5 +1,5 @@
 import test_tabs { BrowserTab, css, open_tab, wait }
-import ./page_helpers { clock, make_move, place_of, play_by_play }
+import ./page_helpers { apology, clock, make_move, place_of, play_by_play }
 
 with test_tabs
 
@@ -28,6 +28,81 @@ test "going on in the middle of a replay starts the next play afresh" {
 
 test "an address that names no play opens the first" {
   expect heading(open_tab("/?play=99")) == "Play 1 of 24 · Par 1 Look Left, Pass Right"
+}
+
+const sent_to_first = "That link doesn't lead to a play, so here's play 1 instead."
+
+test "a link opens the play that it names, or the page says that it couldn't" {
+  (name, title) = each(
+    ("2", "Play 2 of 24 · Par 1 Friendly Fire"),
+    ("13", "Play 13 of 24 · Par 2 Quick Study"),
+    ("easy-42", "Easy pickup game · Par 2 Street Ball No. 42"),
+  )
+  link = each("", "(", "%20", "-") + name + each("", ".", ",", ")", "/", "%20", "%E2%80%9D", "%FF")
+  tab = open_tab("/?play={link}")
+  if link == name {
+    expect heading(tab) == title and apology(tab) == ""
+  } else {
+    expect heading(tab).starts_with("Play 1 of 24") and apology(tab) == sent_to_first
+  }
+}
+
+test "whatever a link holds, the page never changes it without saying so" (bytes: List<u8>) {
+  address = "/?play=" + bytes.map(byte => "%{byte.hex(2)}").join("")
+  tab = open_tab(address)
+  is_changed = not bytes.is_empty() and tab.address() != address
+  expect apology(tab) == (if is_changed { sent_to_first } else { "" })
+}
+
+test "a broken link is owned up to once, and its text isn't shown" {
+  tab = open_tab("/?play={each("25", "0", "%3Cb%3E")}")
+  expect tab.address() == "/?play=1" and apology(tab) == sent_to_first
+  others = tab.screen().lines().filter(line => line != sent_to_first)
+  tab.reload()
+  expect apology(tab) == "" and tab.screen().lines() == others
+}
+
+test "an address that names a play, or doesn't try to, gets no message" {
+  (address, opened) = each(
+    ("/", "Play 1 of 24"),
+    ("/?play=", "Play 1 of 24"),
+    ("/?from=mail", "Play 1 of 24"),
+    ("/?play=007", "Play 7 of 24"),
+    ("/?play=7&from=mail", "Play 7 of 24"),
+    ("/?play=hard-42", "Hard pickup game · Par 4 Street Ball No. 42"),
+  )
+  tab = open_tab(address)
+  expect heading(tab).starts_with(opened) and apology(tab) == ""
+}
+
+test "the message goes for good at the first look, hint or change of play" {
+  tab = open_tab("/?play=25")
+  expect apology(tab) == sent_to_first
+  match each("pad", "key", "court", "hint", "playbook", "pickup") {
+    "pad" => tab.click("Look up")
+    "key" => tab.press("w")
+    "court" => tab.click(css("#court"))
+    "hint" => tab.click("Hint")
+    way => {
+      tab.click("Playbook")
+      tab.click(if way == "pickup" { "Easy" } else { css(".tile", showing: "13. Quick Study") })
+      expect apology(tab) == ""
+      tab.back()
+    }
+  }
+
+  expect apology(tab) == ""
+  tab.press("r")
+  expect apology(tab) == "" and tab.address() == "/?play=1"
+}
+
+test "the message stays through anything else" {
+  tab = open_tab("/?play=25")
+  tab.hover("Look up")
+  for key in ["o", "r", "backspace"] { tab.press(key) }
+  for label in ["Sound", "How to play", "Close"] { tab.click(label) }
+  wait(10m)
+  expect apology(tab) == sent_to_first
 }
 
 test "a pickup game's address gives a friend the same play" {

@@ -18,7 +18,6 @@ It's written in Stet, whose pages are experimental. It has only been tried in Ch
 - **Should the keys go by their place, and not their letter?** They go by the letters on the pads. So on a French keyboard the key above S looks down-left, and on a Russian one the letters do nothing. Going by place would mend that, but the pads would then show the wrong letters on those keyboards.
 - **Should a hint cost the third star for good?** Now you can follow hints to a score, reload, and repeat the moves for three stars. Otherwise one hint would put 72 stars out of reach.
 - **Should a veteran go against this glance, or the one before?** The brief says that he remembers "the last trick". He goes against this one.
-- **Should a broken link say so?** An address that names no play, such as `?play=hard-42.` with a full stop, opens your first unwon play without a word.
 - **Should the passes of an unfinished play be saved?** A reload, or going to another play, starts it over.
 
 ## The rules
@@ -32,6 +31,7 @@ The brief is [SPEC.md](SPEC.md). Where it's silent, these were decided here.
 - **A pass** goes to the first player on its line after the step. A defender steals it, and if there's nobody it goes out.
 - **The shooter is open** if no defender is on the eight squares around him. If he catches the ball while he's guarded, the play goes on.
 - **A hint** costs its star on your next score on that play, even after a restart, a reload or a visit to another play, or in another tab. It goes on counting while you stay on the play. It's forgotten once you've scored and then reloaded or gone to another play, so you can come back for the third star. If the browser can't save, it counts only in that tab, until a reload.
+- **A link opens the play that it names, or the page says that it couldn't.** If its `play` isn't empty and names no play, the first unwon play opens, the address changes to match, and a message over the crowd says so. That's in sight without scrolling, is announced to a screen reader, and goes at the first look, hint or change of play. A reload doesn't bring it back. The page doesn't guess at what was meant, or show the link's text. With no `play`, or an empty one, the first unwon play opens with no message.
 
 ## What's proved
 
@@ -52,6 +52,7 @@ These hold for every position and every play. The prover checks the rules' code,
 
 - **Looks.** In all 24 set plays, each figure stands on his square and wears the hair, headband or beard of his habit and the emblem of his role. In three plays that's checked after every pass too. The colors are checked in one play, by test/colors.py.
 - **Addresses.** Each set play keeps its number and its name. A pickup address deals the play that it always has, for 52 seeds at each level, and for hard-42 in the page too. A dealt play is five on five.
+- **Broken links.** Which addresses get the message, when it goes, and that it's in sight in 80 shapes of window. It's marked as an alert, but no screen reader has been tried.
 - **Tips.** Each set play's tip is true of every way to score. Three that only teach a rule or suggest a way are held just to the ways that make par. A new or reworded tip fails until it has a check in tips.tests.
 - **Diagrams.** Reading a set play from its drawing.
 - **Stars.** Awarding and saving them, and when a hint is charged and forgotten.
@@ -76,4 +77,4 @@ It's all in site/src, and the styles are in site/styles.
 
 Only the last two rows have vars or views. To add a play, draw it after the last one, since links go by number, and give its tip a check. The page never calls playthrough, which is there for its claims.
 
-The page uses Stet's look, icons, dialog and shortcuts. It leaves out extra/undo, because a possession is already its own history, which the replay needs too. It leaves out toasts and tooltips, because the coach's line and the legend stay in view, and work on a touch screen.
+The page uses Stet's look, icons, dialog and shortcuts. It leaves out extra/undo, because a possession is already its own history, which the replay needs too. It leaves out toasts and tooltips, because the coach's line and the legend stay in view, and work on a touch screen. A broken link's message isn't a toast either, since on a small phone that hid two rows of the court.

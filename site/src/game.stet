@@ -30,6 +30,9 @@ pub var notice: Notice? = none
 // What's proved about par and hints takes it that the possession began at the play's start.
 tested claim @possession.start == @entry.play.start
 
+// The number of the play that was opened in place of a broken link's, until the person has begun it.
+pub var stand_in: Int? = none
+
 // The look that has been chosen for this move. It can be changed until the ball is thrown.
 pub var look: Direction? = none
 
@@ -79,9 +82,15 @@ pub live picture: Scene = if projector.reel is some(reel) {
 pub fn set_up(choice: Choice) {
   rewind_to(0)
   @chosen = choice
+  @stand_in = none
   @has_taken_hint = false
   @entry = choice.entry()
   @possession = Possession(@entry.play.start)
+}
+
+pub fn set_up_stand_in(number: Int) {
+  set_up(:set_play(number))
+  @stand_in = number
 }
 
 pub fn hover(gesture: Gesture?) {
@@ -94,6 +103,7 @@ pub fn make(gesture: Gesture) {
     :look(direction) => {
       clear_aim()
       @look = direction
+      @stand_in = none
     }
     :throw(direction) => throw(direction)
   }
@@ -172,6 +182,7 @@ pub live can_hint = @status != :scored and projector.reel is none
 pub fn ask_for_hint() {
   if not @can_hint { return }
   remember_hint()
+  @stand_in = none
   looking = @look
   clear_aim()
   match hint.advise(@possession) {

@@ -8,10 +8,13 @@ import ./playbook
 task follow_address {
   restart on router.url
 
-  if choice.parse(router.query("play") else "") is some(wanted) {
+  link = router.query("play") else ""
+  if choice.parse(link) is some(wanted) {
     if wanted != game.chosen { game.set_up(wanted) }
   } else {
-    router.replace(Choice.set_play(game.best.next_number()).address())
+    number = game.best.next_number()
+    if not link.is_empty() { game.set_up_stand_in(number) }
+    router.replace(Choice.set_play(number).address())
   }
 }
 

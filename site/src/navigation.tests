@@ -55,7 +55,7 @@ test "whatever a link holds, the page never changes it without saying so" (bytes
 }
 
 test "a broken link is owned up to once, and its text isn't shown" {
-  tab = open_tab("/?play={each("25", "0", "%3Cb%3E")}")
+  tab = open_tab("/?play={each("25", "0", "%3Cb%3E", "%00")}")
   expect tab.address() == "/?play=1" and apology(tab) == sent_to_first
   others = tab.screen().lines().filter(line => line != sent_to_first)
   tab.reload()

@@ -98,6 +98,11 @@ pub view Stage() {
       <arena.Net/>
       if @is_celebrating { <arena.Confetti/> }
     </svg>
+    if game.stand_in is some(number) {
+      <p class="apology" role="alert">
+        "That link doesn't lead to a play, so here's play {number} instead."
+      </p>
+    }
     if projector.reel is some(:rewind | :replay) {
       <p class="replay-tag">
         if projector.reel == :rewind { "Rewind" } else { "Full speed" }

@@ -27,6 +27,22 @@
 .replay-tag { top: 2.5%; left: 2.5%; padding: 0.15em 0.6em; font-size: 4cqw; background: var(--theirs) }
 .confetti { opacity: 0 }
 
+/* This lies over the crowd, so that it hides no player, and the court doesn't move when it goes. */
+.apology {
+  position: absolute;
+  inset: 0 0 auto;
+  margin: 0;
+  padding: 0.8cqw 2cqw;
+  color: var(--ink);
+  background: var(--look);
+  font-size: clamp(0.75rem, 4cqw, 1.1rem);
+  font-weight: 600;
+  line-height: 1.2;
+  text-align: center;
+  text-wrap: balance;
+  pointer-events: none;
+}
+
 @keyframes linger { 0%, 100% { opacity: 0 } 8%, 75% { opacity: 1 } }
 @keyframes stamp { from { scale: 1.7 } }
 @keyframes burst { from { translate: 0 0 } }

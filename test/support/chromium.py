@@ -2,6 +2,12 @@
 import contextlib, functools, http.server, json, os, shutil, subprocess, sys, tempfile
 import threading, time
 
+# Finds a button by its label.
+BUTTON = """
+window.button = label => [...document.querySelectorAll("button")]
+  .find(it => (it.ariaLabel ?? it.textContent) == label)
+"""
+
 
 class Site(http.server.SimpleHTTPRequestHandler):
     def log_message(self, *_):
@@ -17,6 +23,7 @@ class Tab:
         target = self.send("Target.createTarget", url="about:blank")
         self.session = self.send("Target.attachToTarget", **target, flatten=True)
         self.send("Page.enable")
+        self.add_to_each_page(BUTTON)
         self.send("Emulation.setDeviceMetricsOverride",
                   width=1280, height=800, deviceScaleFactor=1, mobile=False)
 
@@ -32,6 +39,9 @@ class Tab:
             if reply.get("id") == self.last_id:
                 assert "error" not in reply, (method, reply)
                 return reply["result"]
+
+    def add_to_each_page(self, script):
+        self.send("Page.addScriptToEvaluateOnNewDocument", source=script)
 
     def run(self, script):
         reply = self.send("Runtime.evaluate",

@@ -4,7 +4,7 @@ A turn-based basketball puzzle. You get a frozen play and four passes. On each m
 
 There are 24 set plays, and pickup games at three levels that are dealt at random. Each play has its own address to share. A set play earns up to three stars, which are kept in the browser: for scoring, for using the fewest passes (par), and for taking no hints.
 
-Click or tap the court once to look, and again to pass. You can also use the two pads, or on a QWERTY keyboard, the keys around S to look and those around K to pass. Backspace undoes, R restarts and H gives a hint.
+Click or tap the court once to look, and again to pass. You can also use the two pads, or the keys around S to look and those around K to pass. Backspace undoes, R restarts and H gives a hint. These letters, and those on the pads, name places on a QWERTY keyboard.
 
     stet run --watch    # serves it at http://127.0.0.1:8080
     stet test           # needs Node 22.15 or later, and Chromium; --scripts needs Python 3.10 too
@@ -15,7 +15,6 @@ It's written in Stet, whose pages are experimental. It has only been tried in Ch
 
 ## Questions for the owner
 
-- **Should the keys go by their place, and not their letter?** They go by the letters on the pads. So on a French keyboard the key above S looks down-left, and on a Russian one the letters do nothing. Going by place would mend that, but the pads would then show the wrong letters on those keyboards.
 - **Should a hint cost the third star for good?** Now you can follow hints to a score, reload, and repeat the moves for three stars. Otherwise one hint would put 72 stars out of reach.
 - **Should a veteran go against this glance, or the one before?** The brief says that he remembers "the last trick". He goes against this one.
 - **Should the passes of an unfinished play be saved?** A reload, or going to another play, starts it over.
@@ -32,6 +31,7 @@ The brief is [SPEC.md](SPEC.md). Where it's silent, these were decided here.
 - **The shooter is open** if no defender is on the eight squares around him. If he catches the ball while he's guarded, the play goes on.
 - **A hint** costs its star on your next score on that play, even after a restart, a reload or a visit to another play, or in another tab. It goes on counting while you stay on the play. It's forgotten once you've scored and then reloaded or gone to another play, so you can come back for the third star. If the browser can't save, it counts only in that tab, until a reload.
 - **A link opens the play that it names, or the page says that it couldn't.** If its `play` isn't empty and names no play, the first unwon play opens, the address changes to match, and a message over the crowd says so. That's in sight without scrolling, is announced to a screen reader, and goes at the first look, hint or change of play. A reload doesn't bring it back. The page doesn't guess at what was meant, or show the link's text. With no `play`, or an empty one, the first unwon play opens with no message.
+- **A key does one thing, and the same thing on every keyboard.** The sixteen aiming keys, Restart and Hint are the keys that sit where their letters do on a QWERTY keyboard, whatever they type. Only a key whose place the browser doesn't give goes by its letter. Backspace undoes wherever it is. A held key counts once, and none acts under a dialog, or with Shift, Ctrl, Alt or Meta.
 
 ## What's proved
 
@@ -53,6 +53,7 @@ These hold for every position and every play. The prover checks the rules' code,
 - **Looks.** In all 24 set plays, each figure stands on his square and wears the hair, headband or beard of his habit and the emblem of his role. In three plays that's checked after every pass too. The colors are checked in one play, by test/colors.py.
 - **Addresses.** Each set play keeps its number and its name. A pickup address deals the play that it always has, for 52 seeds at each level, and for hard-42 in the page too. A dealt play is five on five.
 - **Broken links.** Which addresses get the message, when it goes, and that it's in sight in 80 shapes of window. It's marked as an alert, but no screen reader has been tried.
+- **Keyboards.** test/keys.py sends Chromium 48 keys as QWERTY, French, German, Russian and Dvorak keyboards would, and with Caps Lock on.
 - **Tips.** Each set play's tip is true of every way to score. Three that only teach a rule or suggest a way are held just to the ways that make par. A new or reworded tip fails until it has a check in tips.tests.
 - **Diagrams.** Reading a set play from its drawing.
 - **Stars.** Awarding and saving them, and when a hint is charged and forgotten.

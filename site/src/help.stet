@@ -69,6 +69,9 @@ pub view Help(on.close) {
     <p>
       "Click or tap the court once to look, and again to pass. To look somewhere else, click the passer. You can also use the pads, or the keys around S to look and the keys around K to pass."
     </p>
+    <p>
+      "The letters here and on the pads name places on a QWERTY keyboard. On any other, press the key that's in the same place, whatever it types."
+    </p>
     <shortcuts.Sheet commands={keys.tools}/>
   </dialog.Dialog>
 }

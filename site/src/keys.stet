@@ -1,4 +1,5 @@
 // The keyboard. The left hand looks, and the right hand passes.
+// Each letter here names a place: the one that it has on a QWERTY keyboard.
 import widgets/shortcuts { Command, Keys }
 import ./court { Direction }
 import ./game { Gesture }
@@ -48,12 +49,29 @@ const commands: List<Command<Action>> = tools
   + Direction.all.map(direction => aiming(:look(direction)))
   + Direction.all.map(direction => aiming(:throw(direction)))
 
+// What a QWERTY keyboard types at this place, if that's a letter or is on a pad. Otherwise it's "".
+fn qwerty_key(place: Str, is_shifted: Bool) -> Text {
+  match place {
+    "Comma" => if is_shifted { "<" } else { "," }
+    "Period" => if is_shifted { ">" } else { "." }
+    else => (place.strip_prefix("Key") else "").lower_ascii()
+  }
+}
+
+// Backspace is itself wherever it is, and a key with no known place has only its letter to go by.
+fn as_on_qwerty(event: KeyEvent) -> KeyEvent {
+  if event.key == "Backspace" or event.code is "" | "Unidentified" { return event }
+  KeyEvent { ..event, key: qwerty_key(event.code, event.shift) }
+}
+
+expect as_on_qwerty(KeyEvent { key: "w", code: each("", "Unidentified") }).key == "w"
+
 var listener = shortcuts.Listener()
 
 pub fn press(event: KeyEvent) {
   // A key that's held down would otherwise go through both hints, or every Undo.
   if event.repeat { return }
-  pressed = @listener.press(event, commands) else return
+  pressed = @listener.press(as_on_qwerty(event), commands) else return
   match pressed {
     :aim(gesture) => game.make(gesture)
     :undo => game.undo()

@@ -48,3 +48,10 @@ test "a key that's held down counts once" {
   tab.key_up("h")
   expect coach(tab) == "Try looking up. Ask again if you want the pass too."
 }
+
+test "the pads show the QWERTY letters, and How to play says that they name places" {
+  tab = open_tab("/")
+  expect tab.texts(css(".pad kbd")).join("") == "QWEADZXCUIOJLM,."
+  tab.click("How to play")
+  expect tab.has_text(css("dialog"), "name places on a QWERTY keyboard")
+}

@@ -64,6 +64,16 @@ class Tab:
         found = f"document.querySelectorAll({json.dumps(selector)})"
         return self.run(f"[...{found}].map(it => it.innerText).join(' ').replace(/\\s+/g, ' ')")
 
+    def middle_of(self, element):
+        box = self.run(f"{element}.getBoundingClientRect().toJSON()")
+        return {"x": box["x"] + box["width"] / 2, "y": box["y"] + box["height"] / 2}
+
+    def click(self, element):
+        """`element` is a script that finds it, such as button('Hint')."""
+        at = self.middle_of(element)
+        for kind in ["mousePressed", "mouseReleased"]:
+            self.send("Input.dispatchMouseEvent", type=kind, button="left", clickCount=1, **at)
+
     def press(self, place, typed, **more):
         """`place` is a code such as KeyW, and `typed` is what this keyboard calls that key."""
         self.send("Input.dispatchKeyEvent", type="keyDown", code=place, key=typed, **more)

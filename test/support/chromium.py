@@ -74,6 +74,15 @@ class Tab:
         for kind in ["mousePressed", "mouseReleased"]:
             self.send("Input.dispatchMouseEvent", type=kind, button="left", clickCount=1, **at)
 
+    def tap(self, element):
+        at = self.middle_of(element)
+        self.send("Input.dispatchTouchEvent", type="touchStart", touchPoints=[at])
+        self.send("Input.dispatchTouchEvent", type="touchEnd", touchPoints=[])
+
+    def press_enter_on(self, element):
+        self.run(f"{element}.focus()")
+        self.press("Enter", "Enter", text="\r")
+
     def press(self, place, typed, **more):
         """`place` is a code such as KeyW, and `typed` is what this keyboard calls that key."""
         self.send("Input.dispatchKeyEvent", type="keyDown", code=place, key=typed, **more)

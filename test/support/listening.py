@@ -2,7 +2,6 @@
 import contextlib, pathlib
 from . import chromium
 
-SHOOTER = "document.querySelector('#court [aria-label=\"rookie shooter on H3\"]')"
 RUN_IT_BACK = "button('Run it back')"
 
 
@@ -24,3 +23,12 @@ def watch_to_the_end(tab):
     tab.wait_until("document.querySelector('.stage:not(.celebrating)')")
     tab.wait_until("document.querySelector('.stage.celebrating')")
     tab.run("(async () => { for (let i = 0; i < 30; i++) await new Promise(requestAnimationFrame) })()")
+
+
+def listen_afresh(tab):
+    tab.run("Object.assign(ears, { tries: [], notes: 0, wasLoud: false })")
+
+
+def let_the_audio_run(tab, seconds):
+    """Waits by the audio's own clock, which may lag on a busy machine."""
+    tab.wait_until(f"ears.context.currentTime > {tab.run('ears.context.currentTime') + seconds}")

@@ -32,6 +32,7 @@ The brief is [SPEC.md](SPEC.md). Where it's silent, these were decided here.
 - **A hint** costs its star on your next score on that play, even after a restart, a reload or a visit to another play, or in another tab. It goes on counting while you stay on the play. It's forgotten once you've scored and then reloaded or gone to another play, so you can come back for the third star. If the browser can't save, it counts only in that tab, until a reload.
 - **A link opens the play that it names, or the page says that it couldn't.** If its `play` isn't empty and names no play, the first unwon play opens, the address changes to match, and a message over the crowd says so. That's in sight without scrolling, is announced to a screen reader, and goes at the first look, hint or change of play. A reload doesn't bring it back. The page doesn't guess at what was meant, or show the link's text. With no `play`, or an empty one, the first unwon play opens with no message.
 - **A key does one thing, and the same thing on every keyboard.** The sixteen aiming keys, Restart and Hint are the keys that sit where their letters do on a QWERTY keyboard, whatever they type. Only a key whose place the browser doesn't give goes by its letter. Backspace undoes wherever it is. A held key counts once, and none acts under a dialog, or with Shift, Ctrl, Alt or Meta.
+- **Waking the sound.** While sound is on, the click, tap or key that throws a pass or runs the play back starts the audio, or wakes it. So does turning the sound on. If the browser refuses, the game goes on in silence, and the next such press tries again. Sounds that were missed or interrupted aren't played late.
 
 ## What's proved
 
@@ -59,7 +60,7 @@ These hold for every position and every play. The prover checks the rules' code,
 - **Stars.** Awarding and saving them, and when a hint is charged and forgotten.
 - **Fitting the window.** The whole court can be seen at once, in 80 shapes of window. In seven of them, it's checked to be in sight when a possession ends and when it's run back. No real phone has been tried.
 - **The rest of the page.** Aiming by mouse, finger and keys, the previews, the coach's words, the replay, and Undo in the middle of a film. After each event, the tests also check that the possession belongs to the play that's shown.
-- **Sound.** Which sounds go with a pass. Nothing checks how they sound, and they were written without being heard.
+- **Sound.** Which sounds go with a pass. test/sound_wakes.py measures Chromium's audio after each kind of press, and stands in for a browser that refuses. Nothing checks how they sound, and they were written without being heard.
 
 Saved stars and hints are checked at run time as they're read. If they can't be read, the page starts without them.
 

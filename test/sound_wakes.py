@@ -1,7 +1,7 @@
 #!/usr/bin/env python3
 """Checks in Chromium that a press starts the audio, or wakes it. A page test can't hear."""
 from support.chromium import Tab
-from support.listening import (RUN_IT_BACK, let_the_audio_run, listen_afresh, open_tab,
+from support.listening import (RUN_IT_BACK, SOUND, let_the_audio_run, listen_afresh, open_tab,
                                watch_to_the_end, win)
 
 PAD = "button('Pass up-right')"
@@ -40,6 +40,13 @@ def start_and_wake_by_every_press(tab):
         for pause in ["ears.context.suspend()", "ears.context.close()"]:
             tab.run(pause)
             expect_to_be_heard(tab, *replay)
+
+
+def hear_the_rest_of_a_film_that_began_with_the_sound_off(tab):
+    tab.visit("/?play=1")
+    tab.click(SOUND)
+    win(tab)
+    expect_to_be_heard(tab, Tab.click, SOUND, "click")
 
 
 def go_on_in_silence_when_refused_and_try_again(tab):
@@ -86,6 +93,7 @@ def hear_a_replay_after_the_browser_pauses_the_sound(tab):
 
 with open_tab() as tab:
     start_and_wake_by_every_press(tab)
+    hear_the_rest_of_a_film_that_began_with_the_sound_off(tab)
     go_on_in_silence_when_refused_and_try_again(tab)
     leave_unfinished_a_sound_that_was_paused(tab)
     hear_a_replay_after_the_browser_pauses_the_sound(tab)

@@ -10,6 +10,7 @@ import ./possession { Possession }
 import ./projector
 import ./record { Record, Result }
 import ./scene { Scene, still }
+import ./speaker
 
 // A move is made in two gestures.
 pub type Gesture = look(Direction) | throw(Direction)
@@ -30,7 +31,8 @@ pub var notice: Notice? = none
 // What's proved about par and hints takes it that the possession began at the play's start.
 tested claim @possession.start == @entry.play.start
 
-// The number of the play that was opened in place of a broken link's, until the person has begun it.
+// The number of the play that was opened in place of a broken link's, until the person has begun
+// it.
 pub var stand_in: Int? = none
 
 // The look that has been chosen for this move. It can be changed until the ball is thrown.
@@ -121,6 +123,7 @@ fn throw(direction: Direction) {
   }
 
   if not @possession.make(move) { return }
+  speaker.wake()
   clear_aim()
   if @status == :scored {
     charge_saved_hint()
@@ -152,6 +155,7 @@ fn save_stars() {
 
 pub fn replay() {
   if @status == :scored {
+    speaker.wake()
     projector.show([:rewind, :replay, :shot], @possession.passes)
   }
 }

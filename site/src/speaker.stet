@@ -7,15 +7,42 @@ import ./soundtrack { Sound }
 live setting = storage.slot("sound", true)
 pub live is_on = @setting.value
 
-// A browser allows sound only after a click or a key press, so this is made for the first sound.
 var audio: AudioContext? = none
 
-pub fn toggle() { @setting.set(not @is_on) }
+// The notes all go through this, so that they can be cut short.
+var output: GainNode? = none
+
+// The sound may be turned on in the middle of a film.
+pub fn toggle() {
+  @setting.set(not @is_on)
+  wake()
+}
+
+// Call this in the handler of a click, a tap or a key, since some browsers allow sound only then.
+// One that refuses may never answer, so the next call doesn't wait for this one.
+pub action wake() {
+  restart if running
+
+  if not @is_on or not window.supports("AudioContext") { return }
+  if @audio?.state != :running { cut_short() }
+  if @audio?.state is none | some(:closed) {
+    @audio = AudioContext() catch _ { return }
+  }
+
+  context = @audio else return
+  await context.resume() catch _ { return }
+}
+
+fn cut_short() {
+  if @output.take() is some(node) { node.disconnect() }
+}
 
 pub fn play(sound: Sound) {
   if not @is_on { return }
-  if @audio is none and window.supports("AudioContext") { @audio = AudioContext() }
   context = @audio else return
+
+  // A sleeping audio would save the sound up, and play it out of turn.
+  if context.state != :running { return }
   match sound {
     :squeak => tone(context, from: 1500.0, to: 2300.0, seconds: 0.09, volume: 0.05)
     :whoosh => hiss(context, pitch: 700.0, seconds: 0.22)
@@ -65,6 +92,14 @@ fn fade(context: AudioContext, volume: F64, start: F64, seconds: F64) -> GainNod
   node = GainNode(context)
   node.gain.set_value_at_time(volume, start)
   node.gain.exponential_ramp_to_value_at_time(0.001, start + seconds)
+  node.connect(output_of(context))
+  node
+}
+
+fn output_of(context: AudioContext) -> GainNode {
+  if @output is some(node) { return node }
+  node = GainNode(context)
   node.connect(context.destination)
+  @output = node
   node
 }

@@ -3,6 +3,7 @@ import contextlib, pathlib
 from . import chromium
 
 RUN_IT_BACK = "button('Run it back')"
+SOUND = "button('Sound')"
 
 
 @contextlib.contextmanager

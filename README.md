@@ -33,10 +33,11 @@ The brief is [SPEC.md](SPEC.md). Where it's silent, these were decided here.
 - **A link opens the play that it names, or the page says that it couldn't.** If its `play` isn't empty and names no play, the first unwon play opens, the address changes to match, and a message over the crowd says so. That's in sight without scrolling, is announced to a screen reader, and goes at the first look, hint or change of play. A reload doesn't bring it back. The page doesn't guess at what was meant, or show the link's text. With no `play`, or an empty one, the first unwon play opens with no message.
 - **A key does one thing, and the same thing on every keyboard.** The sixteen aiming keys, Restart and Hint are the keys that sit where their letters do on a QWERTY keyboard, whatever they type. Only a key whose place the browser doesn't give goes by its letter. Backspace undoes wherever it is. A held key counts once, and none acts under a dialog, or with Shift, Ctrl, Alt or Meta.
 - **Waking the sound.** While sound is on, the click, tap or key that throws a pass or runs the play back starts the audio, or wakes it. So does turning the sound on. If the browser refuses, the game goes on in silence, and the next such press tries again. Sounds that were missed or interrupted aren't played late.
+- **With the sound off, the page makes no sound.**
 
 ## What's proved
 
-These hold for every position and every play. The prover checks the rules' code, and not what the page draws or how it calls that code. Nor does it say how long a search takes.
+These hold for every position and every play. The prover checks the rules' code and one function of the speaker, and not what the page draws or how it calls that code. Nor does it say how long a search takes.
 
 - No two players share a square, and none leaves the court.
 - The passer's face is seen from exactly the squares that the rule of sight gives. It's always seen from the next square that way, and never from straight behind his head.
@@ -48,6 +49,7 @@ These hold for every position and every play. The prover checks the rules' code,
 - Following hints from the start of a play scores in par. From anywhere else in it, even a turnover, five pieces of advice are enough to score, where each is a whole move or how far to go back.
 - A score earns one star, one more if it's marked as par, and one more if it's marked as unaided. Adding it to the record keeps the better result for that play, and changes no other. Noting or forgetting a hint changes only that play. Marking a score, and choosing when to note and forget, are only tested.
 - The rules, the solver and the hints never read outside a list or make a square that's off the court.
+- Asked for a sound while the sound is off, the speaker starts no note. That the button turns it off, and that nothing else makes a sound, are only tested.
 
 ## What's only tested
 
@@ -60,7 +62,7 @@ These hold for every position and every play. The prover checks the rules' code,
 - **Stars.** Awarding and saving them, and when a hint is charged and forgotten.
 - **Fitting the window.** The whole court can be seen at once, in 80 shapes of window. In seven of them, it's checked to be in sight when a possession ends and when it's run back. No real phone has been tried.
 - **The rest of the page.** Aiming by mouse, finger and keys, the previews, the coach's words, the replay, and Undo in the middle of a film. After each event, the tests also check that the possession belongs to the play that's shown.
-- **Sound.** Which sounds go with a pass. test/sound_wakes.py measures Chromium's audio after each kind of press, and stands in for a browser that refuses. Nothing checks how they sound, and they were written without being heard.
+- **Sound.** Which sounds go with a pass. test/sound_wakes.py measures Chromium's audio after each kind of press, and stands in for a browser that refuses. test/sound_off.py checks for silence while the sound is off. Nothing checks how they sound, and they were written without being heard.
 
 Saved stars and hints are checked at run time as they're read. If they can't be read, the page starts without them.
 

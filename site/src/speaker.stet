@@ -38,6 +38,8 @@ fn cut_short() {
 }
 
 pub fn play(sound: Sound) {
+  claim if not old @is_on { tone never called }
+
   if not @is_on { return }
   context = @audio else return
 

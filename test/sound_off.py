@@ -36,15 +36,50 @@ def turn_it_off_and_on_between_films(tab):
     assert tab.run("ears.notes > 0 && ears.wasLoud")
 
 
-def turn_it_off_during_the_fanfare(tab):
-    tab.visit("/?play=1")
+def lose(tab, moves):
+    for look, throw in moves:
+        tab.wait_until("document.querySelector('.stage.aiming')")
+        tab.click(f"button('Look {look}')")
+        tab.click(f"button('Pass {throw}')")
+    tab.wait_until("document.querySelector('.turnover')")
+
+
+def cause_the_whistle(tab):
+    lose(tab, [("left", "up-right")])
+
+
+def cause_the_buzzer(tab):
+    lose(tab, [("right", "up-left"), ("left", "down-right"),
+               ("down", "up-left"), ("left", "down-right")])
+
+
+def cause_the_fanfare(tab):
     win(tab)
     watch_to_the_end(tab)
+
+
+def turn_off_here(tab):
     tab.click(SOUND)
-    let_the_audio_run(tab, 0.1)
-    assert not tab.run("ears.isLoud()"), "The fanfare went on."
+
+
+def turn_off_in_another_tab(tab):
+    """The page hears of what a frame saves just as it does of what another tab saves."""
+    tab.run("""document.body.appendChild(document.createElement("iframe"))
+                 .contentWindow.localStorage.setItem("sound", "false")""")
+
+
+def turn_it_off_during_each_long_sound(tab):
+    for cause in [cause_the_whistle, cause_the_buzzer, cause_the_fanfare]:
+        for turn_off in [turn_off_in_another_tab, turn_off_here]:
+            tab.visit("/?play=1")
+            cause(tab)
+            turn_off(tab)
+            tab.wait_until(f"{SOUND}.ariaPressed == 'false'")
+            let_the_audio_run(tab, 0.1)
+            assert not tab.run("ears.isLoud()"), (cause.__name__, turn_off.__name__)
+            tab.click(SOUND)
 
 
 with open_tab() as tab:
     turn_it_off_and_on_between_films(tab)
-    turn_it_off_during_the_fanfare(tab)
+    turn_it_off_during_each_long_sound(tab)

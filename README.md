@@ -33,7 +33,7 @@ The brief is [SPEC.md](SPEC.md). Where it's silent, these were decided here.
 - **A link opens the play that it names, or the page says that it couldn't.** If its `play` isn't empty and names no play, the first unwon play opens, the address changes to match, and a message over the crowd says so. That's in sight without scrolling, is announced to a screen reader, and goes at the first look, hint or change of play. A reload doesn't bring it back. The page doesn't guess at what was meant, or show the link's text. With no `play`, or an empty one, the first unwon play opens with no message.
 - **A key does one thing, and the same thing on every keyboard.** The sixteen aiming keys, Restart and Hint are the keys that sit where their letters do on a QWERTY keyboard, whatever they type. Only a key whose place the browser doesn't give goes by its letter. Backspace undoes wherever it is. A held key counts once, and none acts under a dialog, or with Shift, Ctrl, Alt or Meta.
 - **Waking the sound.** While sound is on, the click, tap or key that throws a pass or runs the play back starts the audio, or wakes it. So does turning the sound on. If the browser refuses, the game goes on in silence, and the next such press tries again. Sounds that were missed or interrupted aren't played late.
-- **With the sound off, the page makes no sound.**
+- **With the sound off, the page makes no sound.** Turning it off, in this tab or another, also stops a sound that has begun.
 
 ## What's proved
 
@@ -49,7 +49,7 @@ These hold for every position and every play. The prover checks the rules' code 
 - Following hints from the start of a play scores in par. From anywhere else in it, even a turnover, five pieces of advice are enough to score, where each is a whole move or how far to go back.
 - A score earns one star, one more if it's marked as par, and one more if it's marked as unaided. Adding it to the record keeps the better result for that play, and changes no other. Noting or forgetting a hint changes only that play. Marking a score, and choosing when to note and forget, are only tested.
 - The rules, the solver and the hints never read outside a list or make a square that's off the court.
-- Asked for a sound while the sound is off, the speaker starts no note. That the button turns it off, and that nothing else makes a sound, are only tested.
+- Asked for a sound while the sound is off, the speaker starts no note. That the button turns it off, that this stops a sound that has begun, and that nothing else makes a sound, are only tested.
 
 ## What's only tested
 

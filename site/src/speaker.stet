@@ -33,6 +33,13 @@ pub action wake() {
   await context.resume() catch _ { return }
 }
 
+// This is a task because another tab can turn the sound off too.
+task fall_silent {
+  run while not @is_on
+
+  cut_short()
+}
+
 fn cut_short() {
   if @output.take() is some(node) { node.disconnect() }
 }

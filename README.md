@@ -13,23 +13,18 @@ Click or tap the court once to look, and again to pass. You can also use the two
 
 It's written in Stet, whose pages are experimental. It has only been tried in Chromium.
 
-## Questions for the owner
-
-- **Should a hint cost the third star for good?** Now you can follow hints to a score, reload, and repeat the moves for three stars. Otherwise one hint would put 72 stars out of reach.
-- **Should a veteran go against this glance, or the one before?** The brief says that he remembers "the last trick". He goes against this one.
-- **Should the passes of an unfinished play be saved?** A reload, or going to another play, starts it over.
-
 ## The rules
 
-The brief is [SPEC.md](SPEC.md). Where it's silent, these were decided here.
+The brief is [SPEC.md](SPEC.md). Where it's silent, these were decided here, or by the owner.
 
 - **A move** is a look and a throw, in two different ones of the eight directions.
 - **Sight.** A player sees the passer's face if he's in front of the look or level with it, and nobody stands exactly on the line between them.
-- **Habits.** A rookie who sees the glance steps that way, and a veteran steps the opposite way. The brief's veterans "remember the last trick", which could mean that they've learned already or that they learn during the play. The game has both: a sophomore follows one glance, and is a veteran, and is drawn as one, from then on.
+- **Habits.** A rookie who sees the glance steps that way, and a veteran steps the opposite way: he goes against this glance, and not the one before. A sophomore follows one glance, and is a veteran, and is drawn as one, from then on.
 - **Blocking.** Everyone steps at once. A player stays put if the square that he wants is off the court, has someone on it before the step, or is wanted by someone else.
 - **A pass** goes to the first player on its line after the step. A defender steals it, and if there's nobody it goes out.
 - **The shooter is open** if no defender is on the eight squares around him. If he catches the ball while he's guarded, the play goes on.
-- **A hint** costs its star on your next score on that play, even after a restart, a reload or a visit to another play, or in another tab. It goes on counting while you stay on the play. It's forgotten once you've scored and then reloaded or gone to another play, so you can come back for the third star. If the browser can't save, it counts only in that tab, until a reload.
+- **A hint** costs its star on your next score on that play, even after a restart, a reload or a visit to another play, or in another tab. It goes on counting while you stay on the play. It doesn't cost the star for good: it's forgotten once you've scored and then reloaded or gone to another play, so you can come back for the third star. If the browser can't save, it counts only in that tab, until a reload.
+- **An unfinished possession isn't saved,** since it's at most four passes long. A reload, or going to another play, starts it over.
 - **A link opens the play that it names, or the page says that it couldn't.** If its `play` isn't empty and names no play, the first unwon play opens, the address changes to match, and a message over the crowd says so. That's in sight without scrolling, is announced to a screen reader, and goes at the first look, hint or change of play. A reload doesn't bring it back. The page doesn't guess at what was meant, or show the link's text. With no `play`, or an empty one, the first unwon play opens with no message.
 - **A key does one thing, and the same thing on every keyboard.** The sixteen aiming keys, Restart and Hint are the keys that sit where their letters do on a QWERTY keyboard, whatever they type. Only a key whose place the browser doesn't give goes by its letter. Backspace undoes wherever it is. A held key counts once, and none acts under a dialog, or with Shift, Ctrl, Alt or Meta.
 - **Waking the sound.** While sound is on, the click, tap or key that throws a pass or runs the play back starts the audio, or wakes it. So does turning the sound on. If the browser refuses, the game goes on in silence, and the next such press tries again. Sounds that were missed or interrupted aren't played late.

@@ -27,7 +27,7 @@ The brief is [SPEC.md](SPEC.md). Where it's silent, these were decided here, or 
 - **An unfinished possession isn't saved,** since it's at most four passes long. A reload, or going to another play, starts it over.
 - **A link opens the play that it names, or the page says that it couldn't.** If its `play` isn't empty and names no play, the first unwon play opens, the address changes to match, and a message over the crowd says so. That's in sight without scrolling, is announced to a screen reader, and goes at the first look, hint or change of play. A reload doesn't bring it back. The page doesn't guess at what was meant, or show the link's text. With no `play`, or an empty one, the first unwon play opens with no message.
 - **A key does one thing, and the same thing on every keyboard.** The sixteen aiming keys, Restart and Hint are the keys that sit where their letters do on a QWERTY keyboard, whatever they type. Only a key whose place the browser doesn't give goes by its letter. Backspace undoes wherever it is. A held key counts once, and none acts under a dialog, or with Shift, Ctrl, Alt or Meta.
-- **Waking the sound.** While sound is on, the click, tap or key that throws a pass or runs the play back starts the audio, or wakes it. So does turning the sound on. If the browser refuses, the game goes on in silence, and the next such press tries again. Sounds that were missed or interrupted aren't played late.
+- **Waking the sound.** While sound is on, the click, tap or key that throws a pass or runs the play back starts the audio, or wakes it. So does turning the sound on. If the browser refuses, the game goes on in silence, and the next such press tries again. Waking it doesn't bring back a sound that was missed or interrupted.
 - **With the sound off, the page makes no sound.** Turning it off, in this tab or another, also stops a sound that has begun.
 
 ## What's proved

@@ -30,6 +30,18 @@ The brief is [SPEC.md](SPEC.md). Where it's silent, these were decided here, or 
 - **Waking the sound.** While sound is on, the click, tap or key that throws a pass or runs the play back starts the audio, or wakes it. So does turning the sound on. If the browser refuses, the game goes on in silence, and the next such press tries again. Waking it doesn't bring back a sound that was missed or interrupted.
 - **With the sound off, the page makes no sound.** Turning it off, in this tab or another, also stops a sound that has begun.
 
+### Drawn plays
+
+- **A drawing** has one player to a square, five a side at most, and one shooter at most. A new shooter turns the old one into a teammate. The ball goes where its holder is moved, and nobody has it if he's removed or made a defender. A new player is a rookie.
+- **A change that's refused changes nothing,** and says why. So a sixth player who would be the shooter leaves the old shooter as he was.
+- **Undo** takes back changes one by one, as far as when the whiteboard was opened. A press that changed nothing isn't one of them.
+- **There's one whiteboard in a browser.** It's kept through a reload, and every tab shows the same drawing. A change in another tab ends what Undo can take back in this one, so that it never erases that tab's work.
+- **Nothing on the whiteboard moves or charges the possession in progress,** until Play it. That always opens the drawn play at its start. If it's the play that's open already, it counts as a restart.
+- **The verdict** is the first of these that applies: there's no shooter, nobody has the ball, the shooter is open with it already, there's no way to score in four passes, or else the par and the number of ways to make it. Those are the ways that take exactly par, and two differ if any look or throw does. Only then can the play be played or its link copied.
+- **A drawn play has one link,** such as `?play=own-H3sr-F5dr-E6tr-E6`. It lists each player's square, role and habit, by row and then by column, and ends with the ball's square. Any other spelling is a broken link, and so is a drawing that couldn't be played. Opening a link leaves the whiteboard alone. Copy link leaves out anything else that was in the address's query or fragment.
+- **A drawn play's stars and hints are its own,** even if it copies a set play, and aren't among the 72. Next play opens the first unwon set play, or play 1 if they're all won.
+- **Play it, or a score, files a drawn play** in the Playbook. It's listed once, the newest first, and keeps its place and its best stars. Removing it removes its stars, but a hint that's still owed on it isn't forgotten.
+
 ## What's proved
 
 These hold for every position and every play. The prover checks the rules' code and one function of the speaker, and not what the page draws or how it calls that code. Nor does it say how long a search takes.

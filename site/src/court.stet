@@ -33,6 +33,11 @@ pub fn Square.neighbor(self, direction: Direction) -> Square? {
   if 0 <= column < columns and 0 <= row < rows { Square { column, row } } else { none }
 }
 
+// Squares are read by row from the hoop, and from the left within a row.
+pub fn Square.comes_before(self, other: Square) -> Bool {
+  @row < other.row or (@row == other.row and @column < other.column)
+}
+
 // How many steps it takes to get from one square to the other, where a diagonal counts as one.
 pub fn Square.distance(self, other: Square) -> Int {
   spec across = (other.column - @column).abs()

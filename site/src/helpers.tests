@@ -31,3 +31,8 @@ pub fn crowded(seed: Seed) -> Position {
 
   Position.of(players, 0) else panic("the squares all differ")
 }
+
+// The square that's called, say, "H3".
+pub fn square_named(name: Str) -> Square {
+  Square { column: Int(name[0] - 'A'), row: Int(name[1] - '1') }
+}

@@ -1,13 +1,9 @@
-import ./helpers { square_named }
+import ./helpers { copy_of_play, square_named }
 import ./pickup { Level }
 import ./playbook
 import ./words
 
 fn described(drawing: Drawing) -> List<Text> { drawing.players.map(words.describe) }
-
-fn copy_of_play(number: Int) -> Drawing {
-  Drawing.copy_of(playbook.entries[number - 1].play.start) else panic("a set play can be drawn")
-}
 
 test "players are listed by row and then by column, in whatever order they were added" {
   var drawing = Drawing()

@@ -2,6 +2,8 @@
 import random
 import ./court { Square }
 import ./diagram
+import ./drawing { Drawing }
+import ./playbook
 import ./position { Habit, Player, Position }
 
 pub fn drawn(text: Str) -> Position { diagram.parse(text) else panic("the diagram has a mistake") }
@@ -35,4 +37,8 @@ pub fn crowded(seed: Seed) -> Position {
 // The square that's called, say, "H3".
 pub fn square_named(name: Str) -> Square {
   Square { column: Int(name[0] - 'A'), row: Int(name[1] - '1') }
+}
+
+pub fn copy_of_play(number: Int) -> Drawing {
+  Drawing.copy_of(playbook.entries[number - 1].play.start) else panic("a set play can be drawn")
 }

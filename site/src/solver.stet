@@ -1,4 +1,4 @@
-// Finds the shortest way to leave the shooter open with the ball.
+// Finds the shortest way to leave the shooter open with the ball, or every way of some length.
 import ./court { Direction }
 import ./pass { Move, Pass }
 import ./position { Position }
@@ -58,4 +58,28 @@ pub fn solve(position: Position, passes: Size) -> List<Move>? {
   }
 
   none
+}
+
+// Every solution that has exactly this many passes, once each.
+pub fn solutions(position: Position, passes: Size) -> List<List<Move>> {
+  claim every moves: List<Move> { result.has(moves) == (moves.size == passes and wins(position, moves)) }
+  claim every later in 0..result.size { every earlier in 0..later { result[earlier] != result[later] } }
+
+  var found = List<List<Move>>()
+  if position.is_won() or passes == 0 {
+    if position.is_won() and passes == 0 { found.push([]) }
+    return found
+  }
+
+  for look in Direction.all {
+    stepped = position.after_glance(look)
+    for throw in Direction.all {
+      move = Move.of(look, throw) else continue
+      taker = stepped.first_on_line(throw) else continue
+      next = stepped.caught_by(taker) else continue
+      for rest in solutions(next, passes - 1) { found.push([move] + rest) }
+    }
+  }
+
+  found
 }

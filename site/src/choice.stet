@@ -1,12 +1,23 @@
 // Which play is on the court. It's kept in the page's address, so that a play can be shared.
+import ./drawing { Drawing }
+import ./link
 import ./pickup { Level }
 import ./playbook { Entry }
+import ./verdict { DrawnPlay }
 
 // The plays in the book are numbered from 1.
-pub type Choice = set_play(number: Int) | pickup(seed: u32, level: Level)
+pub type Choice = set_play(number: Int) | pickup(seed: u32, level: Level) | drawn(DrawnPlay)
 
-// Reads the "7" of ?play=7 or the "hard-42" of ?play=hard-42. It's none if there's no such play.
+// Reads the "7" of ?play=7, the "hard-42" of ?play=hard-42, or a drawn play's spelling. It's none if
+// there's no such play.
 pub fn parse(text: Str) -> Choice? {
+  // A drawn play is opened by its own spelling, and by nothing else.
+  claim if result is some(:drawn(drawn)) { link.spells(text, drawn.drawing) }
+  claim every drawing: Drawing {
+    if link.spells(text, drawing) and verdict.is_playable(drawing) { result is some(:drawn(drawn)) and drawn.drawing == drawing }
+  }
+
+  if link.parse(text) is some(drawing) { return :drawn(try DrawnPlay.of(drawing)) }
   if text.cut('-') is (level, some(seed)) {
     return :pickup(try u32.of(try seed.to_int()), try Level.from_name(level))
   }
@@ -19,6 +30,7 @@ pub fn Choice.address(self) -> Href {
   match self {
     :set_play(number) => "?play={number}"
     :pickup(seed, level) => "?play={level.name}-{seed}"
+    :drawn(drawn) => "?play={link.spell(drawn.drawing)}"
   }
 }
 
@@ -27,6 +39,7 @@ pub fn Choice.saved_name(self) -> Text {
   match self {
     :set_play(number) => playbook.entries[number - 1].name
     :pickup(seed, level) => "{level.name}-{seed}"
+    :drawn(drawn) => link.spell(drawn.drawing)
   }
 }
 
@@ -34,6 +47,7 @@ pub fn Choice.heading(self) -> Text {
   match self {
     :set_play(number) => "Play {number} of {playbook.entries.size}"
     :pickup(_, level) => "{level.label} pickup game"
+    :drawn(_) => "Drawn play"
   }
 }
 
@@ -44,6 +58,11 @@ pub fn Choice.entry(self) -> Entry {
       name: "Street Ball No. {seed}",
       tip: "Freshly dealt, and checked to have a solution. Send this page's address to challenge a friend.",
       play: pickup.deal(seed, level),
+    }
+    :drawn(drawn) => Entry {
+      name: "From the Whiteboard",
+      tip: "Drawn up by a fan, and checked to have a solution. Send this page's address to challenge a friend.",
+      play: drawn.play,
     }
   }
 }

@@ -29,5 +29,6 @@ pub fn go_to_next() {
       router.push(Choice.set_play(number + 1).address())
     :set_play(_) => deal(:hard)
     :pickup(_, level) => deal(level)
+    :drawn(_) => router.push(Choice.set_play(game.best.next_number()).address())
   }
 }

@@ -166,3 +166,48 @@ test "a pickup game leads on to another at the same level" {
   expect tab.address().starts_with("/?play=easy-") and tab.address() != "/?play=easy-42"
   expect heading(tab).starts_with("Easy pickup game · Par 2") and clock(tab) == "4 passes left"
 }
+
+test "a drawn play's link opens it, and it leads on to the first unwon set play" {
+  tab = open_tab("/?play=1")
+  make_move(tab, "up-left", "up-right")
+  tab.visit("/?play=own-H3sr-F5dv-E6ts-E6")
+  expect heading(tab) == "Drawn play · Par 1 From the Whiteboard" and apology(tab) == ""
+  expect tab.count(css("#court .figure")) == 3
+  expect place_of(tab, "rookie shooter on H3") == "translate(750.0 250.0)"
+  expect place_of(tab, "veteran defender on F5") == "translate(550.0 450.0)"
+  expect place_of(tab, "sophomore teammate on E6") == "translate(450.0 550.0)"
+  expect tab.count(css("[aria-label='The ball, on E6']")) == 1
+  make_move(tab, "up", "up-right")
+  expect tab.texts(css(".result .earned")) == ["Scored", "Made par", "No hints"]
+  tab.click("Next play")
+  expect tab.address() == "/?play=2"
+}
+
+test "a link to a drawing that couldn't be played, or that's spelled another way, is broken" {
+  link = each(
+    "own-H3sr-H4dr-E6tr-E6",  // It can't be won.
+    "own-H3sr-F5dr-E6tr-H3",  // It's won already.
+    "own-H3sr-F5dr-E6tr-F5",  // A defender has the ball.
+    "own-H3sr-F5dr-E6tr-A1",  // Nobody has it.
+    "own-H3sr-E6dr-E6tr-E6",
+    "own-H3sr-E6sr-E6",
+    "own-H3tr-E6tr-E6",
+    "own-A1dr-B1dr-C1dr-D1dr-E1dr-F1dr-H3sr-E6tr-E6",
+    "own-A1tr-B1tr-C1tr-D1tr-H3sr-E6tr-E6",
+    "own-E6tr-H3sr-E6",
+    "own-h3sr-e6tr-e6",
+    "own-H3sr-E6tr-E6.",
+    "own-J3sr-E6tr-E6",
+    "own-H3sr-E8tr-E8",
+    "own-%C3%A9sr-E6tr-E6",
+    "own-E6",
+  )
+  tab = open_tab("/?play={link}")
+  expect tab.address() == "/?play=1" and apology(tab) == sent_to_first
+}
+
+test "a drawn play's link is broken wherever it's cut short" {
+  link = "own-H3sr-F5dr-E6tr-E6"
+  tab = open_tab("/?play={link[..each(1..link.size)]}")
+  expect tab.address() == "/?play=1" and apology(tab) == sent_to_first
+}

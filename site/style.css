@@ -4,6 +4,7 @@
 @import "./styles/effects.css";
 @import "./styles/bench.css";
 @import "./styles/dialogs.css";
+@import "./styles/whiteboard.css";
 @import "./styles/phone.css";
 
 @palette { color: #f2802b }

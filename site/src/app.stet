@@ -2,17 +2,26 @@ import icons { Icon }
 import site
 import ./bench { Bench, Scoreboard }
 import ./chooser { Chooser }
+import ./easel { Easel }
 import ./help { Help, Legend }
 import ./keys
 import ./speaker
 import ./stage { Stage }
+import ./whiteboard
 
 // The released site works in any folder.
 const config = site.Config { base: "./" }
 
 view Page() {
   var is_choosing = false
+  var is_drawing = false
   var is_reading_help = false
+
+  fn open_whiteboard() {
+    whiteboard.open()
+    @is_choosing = false
+    @is_drawing = true
+  }
 
   <div class="app dark" on.keydown={keys.press(event)}>
     <header class="masthead">
@@ -38,7 +47,10 @@ view Page() {
       <Bench/>
       <Legend/>
     </main>
-    if @is_choosing { <Chooser on.close={@is_choosing = false}/> }
+    if @is_choosing {
+      <Chooser on.draw={open_whiteboard()} on.close={@is_choosing = false}/>
+    }
+    if @is_drawing { <Easel on.close={@is_drawing = false}/> }
     if @is_reading_help { <Help on.close={@is_reading_help = false}/> }
   </div>
 }

@@ -8,13 +8,15 @@ import ./verdict { DrawnPlay }
 // The plays in the book are numbered from 1.
 pub type Choice = set_play(number: Int) | pickup(seed: u32, level: Level) | drawn(DrawnPlay)
 
-// Reads the "7" of ?play=7, the "hard-42" of ?play=hard-42, or a drawn play's spelling. It's none if
-// there's no such play.
+// Reads the "7" of ?play=7, the "hard-42" of ?play=hard-42, or a drawn play's spelling. It's none
+// if there's no such play.
 pub fn parse(text: Str) -> Choice? {
   // A drawn play is opened by its own spelling, and by nothing else.
   claim if result is some(:drawn(drawn)) { link.spells(text, drawn.drawing) }
   claim every drawing: Drawing {
-    if link.spells(text, drawing) and verdict.is_playable(drawing) { result is some(:drawn(drawn)) and drawn.drawing == drawing }
+    if link.spells(text, drawing) and verdict.is_playable(drawing) {
+      result is some(:drawn(drawn)) and drawn.drawing == drawing
+    }
   }
 
   if link.parse(text) is some(drawing) { return :drawn(try DrawnPlay.of(drawing)) }

@@ -8,7 +8,7 @@ import ./pickup { Level }
 import ./playbook { Entry }
 import ./point { center_of }
 
-pub view Chooser(on.close) {
+pub view Chooser(on.draw, on.close) {
   <dialog.Dialog class="chooser" aria-label="Playbook" on.close={on.close()}>
     <header>
       <h2>"Playbook"</h2>
@@ -29,6 +29,10 @@ pub view Chooser(on.close) {
           {level.label}
         </button>
       }
+    </div>
+    <div class="pickup">
+      <p><strong>"Whiteboard."</strong>" Make your own play, and send it to a friend."</p>
+      <button on.click={on.draw()}><Icon name={icons.pencil}/>"Draw up a play"</button>
     </div>
     for i, chapter in playbook.chapters key i {
       before = playbook.chapters[..i].sum(earlier => earlier.entries.size)

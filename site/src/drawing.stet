@@ -1,4 +1,5 @@
 // What's on the whiteboard, and the changes that can be made to it. It needn't be a play yet.
+import json { Json }
 import ./court { Square }
 import ./position { Habit, Player, Position, Role }
 
@@ -15,6 +16,8 @@ pub type Drawing { pub readonly players: List<Player>, pub readonly ball: Square
   claim @players.count(is_shooter) <= 1
   // If anyone has the ball, it's one of ours.
   claim if @ball is some(square) { @players.any(it => it.square == square and is_ours(it)) }
+
+pub Drawing is Json
 
 pub fn is_ours(player: Player) -> Bool { player.role != :defender }
 pub fn is_theirs(player: Player) -> Bool { player.role == :defender }

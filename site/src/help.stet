@@ -2,12 +2,9 @@
 import icons { Icon }
 import widgets/dialog
 import widgets/shortcuts
-import ./court { Square }
 import ./keys
-import ./picture/figure { Figure }
-import ./point { Point }
+import ./picture/figure { Portrait }
 import ./position { Habit, Player, Role }
-import ./scene { Actor }
 
 pub view Legend() {
   <ul class="legend" aria-label="Who's who">
@@ -29,12 +26,8 @@ pub view Legend() {
 }
 
 view Sample(role: Role, habit: Habit, name: Str, note: Str) {
-  live player = Player { role, habit, square: Square { column: 0, row: 0 } }
-
   <li>
-    <svg viewBox="-45 -50 90 100" aria-hidden="true">
-      <Figure actor={Actor { player: @player, at: Point {}, gaze: Point { x: 1.0 } }} who={3}/>
-    </svg>
+    <Portrait role={role} habit={habit}/>
     <p><strong>{name}</strong>{note}</p>
   </li>
 }

@@ -62,8 +62,13 @@ pub fn solve(position: Position, passes: Size) -> List<Move>? {
 
 // Every solution that has exactly this many passes, once each.
 pub fn solutions(position: Position, passes: Size) -> List<List<Move>> {
-  claim every moves: List<Move> { result.has(moves) == (moves.size == passes and wins(position, moves)) }
-  claim every later in 0..result.size { every earlier in 0..later { result[earlier] != result[later] } }
+  claim every moves: List<Move> {
+    result.has(moves) == (moves.size == passes and wins(position, moves))
+  }
+
+  claim every later in 0..result.size {
+    every earlier in 0..later { result[earlier] != result[later] }
+  }
 
   var found = List<List<Move>>()
   if position.is_won() or passes == 0 {

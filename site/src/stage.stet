@@ -74,6 +74,7 @@ pub view Stage() {
       on.pointercancel={cancel()}
       on.pointerleave={game.hover(none)}
     >
+      <arena.Patterns/>
       <arena.Stands/>
       <arena.Floor/>
       <arena.Labels/>

@@ -31,8 +31,8 @@ body { margin: 0; background: var(--night) }
   white-space: nowrap;
 }
 
-.app button:not(.primary, .ghost, .pad *) { border: 1px solid var(--edge); background: #252a4a }
-.app button:not(.primary, .pad *, :disabled):hover { background: var(--edge) }
+.app button:not(.primary, .ghost, .plain, .pad *) { border: 1px solid var(--edge); background: #252a4a }
+.app button:not(.primary, .plain, .pad *, :disabled):hover { background: var(--edge) }
 .masthead button[aria-pressed] { color: inherit; background: none }
 .masthead h1 span { color: var(--look) }
 
@@ -61,6 +61,6 @@ body { margin: 0; background: var(--night) }
 }
 
 .legend li { display: flex; align-items: center; gap: 0.5rem; margin: 0 }
-.legend svg { flex: none; width: 3rem; height: 3rem; padding: 2px; border-radius: 8px; background: #f0cb96 }
+.legend svg { width: 3rem; height: 3rem }
 .legend p { margin: 0; color: var(--dim); font-size: 0.82rem; line-height: 1.25 }
 .legend strong { display: block; color: var(--chalk) }

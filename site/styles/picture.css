@@ -43,6 +43,7 @@
 .eye { fill: #fff; stroke: var(--ink); stroke-width: 1.2 }
 .mouth { fill: none; stroke: var(--ink); stroke-width: 2.4 }
 .face, .pupils { transition: translate 0.12s }
+.portrait { flex: none; padding: 2px; border-radius: 8px; background: #f0cb96 }
 .ball circle { fill: #f57c1f; stroke: #3a1a08; stroke-width: 2.5 }
 .ball path { fill: none; stroke: #3a1a08; stroke-width: 1.8 }
 

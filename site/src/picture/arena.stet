@@ -30,8 +30,8 @@ pub view Stands() {
   }
 }
 
-// Each tile of the parquet is one square.
-pub view Floor() {
+// Each tile of the parquet is one square. These have ids, so the page draws them just once.
+pub view Patterns() {
   <defs>
     <clipPath id="inbounds"><rect width="900" height="700"/></clipPath>
     <pattern id="parquet" width="200" height="200" patternUnits="userSpaceOnUse">
@@ -43,6 +43,9 @@ pub view Floor() {
       }
     </pattern>
   </defs>
+}
+
+pub view Floor() {
   <rect class="apron" x={left} y="-30" width={width} height="760"/>
   <rect width="900" height="700" fill="url(#parquet)"/>
   <path class="paint" d="M 300 0 V 300 H 600 V 0 Z"/>

@@ -1,6 +1,7 @@
 // A player, and the ball. A player's jersey shows his role, and his face shows his habit.
+import ../court { Square }
 import ../point { Point }
-import ../position { Habit, Role }
+import ../position { Habit, Player, Role }
 import ../scene { Actor, Mood }
 import ../words
 
@@ -46,6 +47,15 @@ pub view Figure(actor: Actor, who: Int) {
       <Head habit={@player.habit} gaze={actor.gaze} mood={actor.mood}/>
     </g>
   </g>
+}
+
+// A player by himself, for a legend or a button.
+pub view Portrait(role: Role, habit: Habit) {
+  live player = Player { role, habit, square: Square { column: 0, row: 0 } }
+
+  <svg class="portrait" viewBox="-45 -50 90 100" aria-hidden="true">
+    <Figure actor={Actor { player: @player, at: Point {}, gaze: Point { x: 1.0 } }} who={3}/>
+  </svg>
 }
 
 // The whole face slides toward the gaze, and the pupils slide further.

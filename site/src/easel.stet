@@ -1,0 +1,111 @@
+// The dialog in which to draw up a play.
+import icons { Icon }
+import widgets/dialog
+import ./picture/figure { Ball, Portrait }
+import ./point { Point }
+import ./position { Habit, Role }
+import ./sketch { Sketch }
+import ./verdict { judge }
+import ./whiteboard { Notice, Tool }
+import ./words
+
+pub view Easel(on.close) {
+  // It's worked out here, so that a drawing costs nothing while the whiteboard is closed.
+  live verdict = judge(whiteboard.drawing)
+
+  <dialog.Dialog class="whiteboard" aria-label="Whiteboard" on.close={on.close()}>
+    <div class="easel">
+      <header>
+        <h2>"Whiteboard"</h2>
+        <button class="ghost icon" aria-label="Close" on.click={on.close()}>
+          <Icon name={icons.x}/>
+        </button>
+      </header>
+      <p class="verdict" role="status" class.good={@verdict is :playable(_, _)}>
+        <span key={whiteboard.changes}>{@verdict.text()}</span>
+      </p>
+      <Sketch/>
+      <p class="advice">
+        <span role="status">
+          if whiteboard.notice is some(notice) {
+            <strong key={whiteboard.notices}>{explain(notice)}</strong>
+          }
+        </span>
+        if whiteboard.notice is none { {prompt()} }
+      </p>
+      <Tray/>
+    </div>
+  </dialog.Dialog>
+}
+
+fn explain(notice: Notice) -> Str {
+  match notice {
+    :refused(:side_is_full) => "Five a side is the limit."
+    :refused(:square_is_taken) => "That square is taken."
+    :refused(:nobody_there) => "Choose a player first."
+    :refused(:not_one_of_ours) => "Only one of ours can have the ball."
+  }
+}
+
+fn prompt() -> Text {
+  player = whiteboard.player
+    else return "Pick a role for {words.square_name(whiteboard.chosen)}, or choose another square."
+
+  "Change the {words.describe(player)}."
+}
+
+// Each role and habit shows what the chosen player would look like with it.
+view Tray() {
+  live role = whiteboard.player?.role
+  live habit = whiteboard.player?.habit
+  live has_ball = whiteboard.drawing.ball == whiteboard.chosen
+
+  <div class="tray">
+    <div role="group" aria-label="Role">
+      for role in [Role.shooter, Role.teammate, Role.defender] {
+        <ToolButton tool={:role(role)} aria-pressed={@role == role}>
+          <Portrait role={role} habit={@habit else :rookie}/>
+        </ToolButton>
+      }
+    </div>
+    <div role="group" aria-label="Habit">
+      for habit in Habit.all {
+        <ToolButton
+          tool={:habit(habit)}
+          aria-pressed={@habit == habit}
+          class.unavailable={@habit is none}
+        >
+          <Portrait role={@role else :teammate} habit={habit}/>
+        </ToolButton>
+      }
+    </div>
+    <div>
+      <ToolButton
+        tool={:ball}
+        aria-pressed={@has_ball}
+        class.unavailable={@role is none | some(:defender)}
+      >
+        <svg viewBox="-19 -19 38 38" aria-hidden="true"><Ball at={Point {}} scale={1.0}/></svg>
+      </ToolButton>
+      <ToolButton tool={:remove} class.unavailable={@role is none}>
+        <Icon name={icons.eraser}/>
+      </ToolButton>
+    </div>
+  </div>
+}
+
+// Like the pads, these aren't ever disabled, so that they can say why they won't work.
+view ToolButton(tool: Tool, children: view(), ...button) {
+  <button on.click={whiteboard.apply(tool)} ...>children()<span>{label(tool)}</span></button>
+}
+
+table label(tool: Tool) -> Str {
+  :role(:shooter)    => "Shooter"
+  :role(:teammate)   => "Teammate"
+  :role(:defender)   => "Defender"
+  :habit(:rookie)    => "Rookie"
+  :habit(:sophomore) => "Sophomore"
+  :habit(:veteran)   => "Veteran"
+  :ball              => "Give ball"
+  :remove            => "Remove"
+}

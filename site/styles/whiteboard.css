@@ -1,0 +1,93 @@
+/* The whiteboard. Its court is as large as the window's height allows. */
+.whiteboard {
+  --margin: 1rem;
+  --padding: 1rem;
+  --court-height: calc(100svh - 2 * (var(--margin) + var(--padding)) - 2px);
+  --tray-width: min(21rem, 48vw);
+  width: calc(min(var(--court-height) * 960 / 850, 54rem) + var(--tray-width) + 3 * var(--padding));
+  max-width: calc(100vw - 2 * var(--margin));
+  max-height: calc(100svh - 2 * var(--margin));
+  padding: var(--padding);
+}
+
+.easel {
+  display: grid;
+  grid-template: repeat(4, auto) 1fr / minmax(0, 1fr) var(--tray-width);
+  gap: 0.6rem var(--padding);
+}
+
+.easel > * { margin: 0 }
+
+/* In a short window, the court stays in sight while the tray scrolls past it. */
+.sketch {
+  position: sticky;
+  top: 0;
+  grid-area: 1 / 1 / -1 / 2;
+  align-self: start;
+  container-type: inline-size;
+  overflow: hidden;
+  border-radius: 10px;
+  user-select: none;
+}
+
+.sketch > svg { display: block; width: 100%; aspect-ratio: 960 / 850 }
+
+/* The picture is 960 across, and the floor is 30 in from its sides and its foot. */
+.squares { position: absolute; inset: auto 3.125cqw 3.125cqw; display: grid; aspect-ratio: 9 / 7 }
+.squares > div { display: flex }
+.app .squares button { flex: 1; min-width: 0; height: auto; min-height: 0; padding: 0; border-radius: 14%; outline: none; touch-action: manipulation }
+.app .squares [aria-selected="true"] { z-index: 1; box-shadow: 0 0 0 0.6cqw var(--look), 0 0 0 calc(0.6cqw + 2px) var(--ink) }
+.app .squares button:focus-visible { outline: 3px solid var(--chalk); outline-offset: calc(0.6cqw + 2px) }
+
+.verdict {
+  display: grid;
+  place-items: center;
+  min-height: 4.25rem;
+  padding: 0.25rem 0.5rem;
+  border: 2px solid var(--edge);
+  border-radius: 8px;
+  color: var(--look);
+  background: #05060d;
+  font-size: 1.15rem;
+  font-weight: 700;
+  line-height: 1.2;
+  text-align: center;
+  text-wrap: balance;
+}
+
+.verdict.good { border-color: currentColor; color: var(--open) }
+.advice { align-content: center; min-height: 2.7em; color: var(--dim); font-size: 0.9rem; line-height: 1.35 }
+.advice strong { color: var(--look) }
+
+.tray { display: grid; gap: 0.5rem }
+.tray > div { display: grid; grid-template-columns: repeat(3, minmax(0, 1fr)); gap: 0.5rem }
+.tray button { position: relative; flex-direction: column; gap: 0.2rem; height: auto; padding: 0.5rem 0; font-size: 0.85rem }
+.tray button > svg { width: 1.5rem; height: 1.5rem }
+.tray button > .portrait { width: 3.4rem; height: 3.4rem }
+.app .tray button[aria-pressed="true"] { border-color: var(--look); color: var(--look); box-shadow: inset 0 0 0 1px var(--look) }
+.tray .unavailable { cursor: not-allowed }
+.tray .unavailable > * { opacity: 0.4 }
+
+@media (hover: hover) {
+  .app .squares button:hover { background: #ffffff50 }
+}
+
+/* On a narrow or a short screen, it fills the window. The crowd is cut off, and the tray is flat. */
+@media (max-width: 50rem), (max-height: 36rem) {
+  .app .whiteboard { --margin: 0px; --padding: 0.5rem; width: 100vw; height: 100dvh; max-height: none; border: 0; border-radius: 0 }
+  .easel { grid-template-columns: minmax(0, calc(var(--court-height) * 960 / 760)) var(--tray-width); justify-content: center; gap: 0.3rem var(--padding) }
+  .app .easel h2 { font-size: 1.3rem }
+  .sketch > svg { aspect-ratio: 960 / 760 }
+  .verdict { min-height: 2rem; padding: 0.1rem 0.25rem; font-size: 0.92rem }
+  .advice { min-height: 1.35em; font-size: 0.82rem }
+  .tray, .tray > div { gap: 0.3rem }
+  .tray button { flex-flow: row wrap; gap: 0 0.3rem; min-height: 2.5rem; padding: 0.1rem; font-size: 0.8rem }
+  .tray button > svg { width: 1.2rem; height: 1.2rem }
+  .tray button > .portrait { width: 1.9rem; height: 1.9rem; padding: 1px; border-radius: 6px }
+}
+
+/* It's in one column when the game is. */
+@media (max-width: 34rem), (max-width: 50rem) and (max-aspect-ratio: 5 / 4) {
+  .easel { grid-template: none / minmax(0, 40rem) }
+  .sketch { position: relative; grid-area: auto; justify-self: center; width: min(100%, (100svh - 6.5rem) * 960 / 760) }
+}

@@ -3,7 +3,7 @@ import math { tau }
 import ./court { Direction, Square }
 import ./point { Point, cell, center_of }
 
-fn square_at(point: Point) -> Square? {
+pub fn square_at(point: Point) -> Square? {
   column = try (point.x / cell).floor().to_int()
   row = try (point.y / cell).floor().to_int()
   if 0 <= column < court.columns and 0 <= row < court.rows { Square { column, row } } else { none }

@@ -18,7 +18,7 @@ view Page() {
   var is_reading_help = false
 
   fn open_whiteboard() {
-    whiteboard.open()
+    whiteboard.start_afresh()
     @is_choosing = false
     @is_drawing = true
   }

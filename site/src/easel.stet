@@ -1,6 +1,7 @@
 // The dialog in which to draw up a play.
 import icons { Icon }
 import widgets/dialog
+import ./game
 import ./picture/figure { Ball, Portrait }
 import ./point { Point }
 import ./position { Habit, Role }
@@ -17,6 +18,15 @@ pub view Easel(on.close) {
     <div class="easel">
       <header>
         <h2>"Whiteboard"</h2>
+        <div class="edits">
+          <button aria-disabled={not whiteboard.can_undo} on.click={whiteboard.take_back()}>
+            <Icon name={icons.undo_2}/>"Undo"
+          </button>
+          <button on.click={whiteboard.copy_play(game.entry.play.start)}>
+            <Icon name={icons.copy_plus}/>"Copy this play"
+          </button>
+          <button on.click={whiteboard.clear()}><Icon name={icons.trash_2}/>"Clear"</button>
+        </div>
         <button class="ghost icon" aria-label="Close" on.click={on.close()}>
           <Icon name={icons.x}/>
         </button>
@@ -48,10 +58,11 @@ fn explain(notice: Notice) -> Str {
 }
 
 fn prompt() -> Text {
+  if whiteboard.lifted is some(from) { return "Moving from {words.square_name(from)}. Choose an empty square." }
   player = whiteboard.player
     else return "Pick a role for {words.square_name(whiteboard.chosen)}, or choose another square."
 
-  "Change the {words.describe(player)}."
+  "Change the {words.describe(player)}, or drag him."
 }
 
 // Each role and habit shows what the chosen player would look like with it.
@@ -87,6 +98,9 @@ view Tray() {
       >
         <svg viewBox="-19 -19 38 38" aria-hidden="true"><Ball at={Point {}} scale={1.0}/></svg>
       </ToolButton>
+      <ToolButton tool={:move} aria-pressed={whiteboard.lifted is not none} class.unavailable={@role is none and whiteboard.lifted is none}>
+        <Icon name={icons.move}/>
+      </ToolButton>
       <ToolButton tool={:remove} class.unavailable={@role is none}>
         <Icon name={icons.eraser}/>
       </ToolButton>
@@ -107,5 +121,6 @@ table label(tool: Tool) -> Str {
   :habit(:sophomore) => "Sophomore"
   :habit(:veteran)   => "Veteran"
   :ball              => "Give ball"
+  :move => "Move"
   :remove            => "Remove"
 }

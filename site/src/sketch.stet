@@ -1,20 +1,53 @@
 // The whiteboard's court. It's the game's own picture, with a button laid over each square.
+import page
+import extra/sortable/dragging
+import ./aim
 import ./court { Square, columns, rows }
 import ./picture/arena
 import ./picture/chalk
 import ./picture/figure { Ball, Figure }
-import ./point { center_of, hoop }
+import ./point { Point, cell, center_of, hoop }
+import ./position { Player }
 import ./scene { Actor, hands_of }
 import ./whiteboard
 import ./words
 
 pub view Sketch() {
-  <div class="sketch">
+  live drag = dragging.drag<Square>(
+    on.lift: whiteboard.lift(value),
+    on.follow: if square_pointed_at() is some(square) { whiteboard.choose(square) },
+    on.drop: if square_pointed_at() is none {
+      whiteboard.put_back()
+    } else {
+      whiteboard.put_down()
+    },
+    on.cancel: whiteboard.put_back(),
+  )
+
+  fn square_pointed_at() -> Square? {
+    floor = try page.rect(".squares")
+    scale = F64(columns) * cell / floor.width
+    aim.square_at(Point {
+      x: (@drag.pointer.x - floor.x) * scale,
+      y: (@drag.pointer.y - floor.y) * scale,
+    })
+  }
+
+  fn press(square: Square, event: PointerEvent) {
+    if whiteboard.lifted is none and whiteboard.drawing.player_at(square) is not none {
+      @drag.begin(square, event.handle, on_handle: true)
+    }
+  }
+
+  <div class="sketch" class.moving={whiteboard.lifted is not none}>
     <Picture/>
     <div class="squares" role="grid" aria-label="The drawing">
       for row in 0..rows {
         <div role="row">
-          for column in 0..columns { <Cell square={Square { column, row }}/> }
+          for column in 0..columns {
+            square = Square { column, row }
+            <Cell square={square} on.pointerdown={press(square, event)}/>
+          }
         </div>
       }
     </div>
@@ -22,8 +55,6 @@ pub view Sketch() {
 }
 
 view Picture() {
-  live ball = whiteboard.drawing.ball.map(square => center_of(square))
-
   <svg
     viewBox="{arena.left} {arena.top} {arena.width} {arena.height}"
     preserveAspectRatio="xMidYMax slice"
@@ -39,19 +70,29 @@ view Picture() {
     }
     <g class="players">
       for player in whiteboard.drawing.players key player.square {
-        at = center_of(player.square)
-        // His skin goes by his square, so that it doesn't change when someone else is added.
-        <Figure
-          actor={Actor { player, at, gaze: at.heading_to(@ball else hoop) }}
-          who={player.square.column + 2 * player.square.row}
-        />
+        <Piece player={player} at={center_of(player.square)}/>
       }
     </g>
-    if @ball is some(at) { <Ball at={hands_of(at)} scale={1.0}/> }
+    if whiteboard.drawing.ball is some(square) {
+      <Ball at={hands_of(center_of(square))} scale={1.0}/>
+    }
+    if whiteboard.lifted is some(from) and whiteboard.drawing.player_at(from) is some(player) {
+      <g class="ghost-figure"><Piece player={player} at={center_of(whiteboard.chosen)}/></g>
+    }
   </svg>
 }
 
-view Cell(square: Square) {
+// His skin goes by his square, so that it doesn't change when someone else is added.
+view Piece(player: Player, at: Point) {
+  live watched = whiteboard.drawing.ball.map(square => center_of(square)) else hoop
+
+  <Figure
+    actor={Actor { player, at, gaze: at.heading_to(@watched) }}
+    who={player.square.column + 2 * player.square.row}
+  />
+}
+
+view Cell(square: Square, ...button) {
   live name = words.square_name(square)
   live player = whiteboard.drawing.player_at(square)
   live is_chosen = whiteboard.chosen == square
@@ -64,11 +105,16 @@ view Cell(square: Square) {
   <button
     id="square-{@name}"
     class="plain"
+    class.taken={@player is not none}
     role="gridcell"
     aria-label={@label}
     aria-selected={@is_chosen}
     tabindex={if @is_chosen { 0 } else { -1 }}
     autofocus={@is_chosen}
-    on.click={whiteboard.choose(square)}
+    on.click={
+      whiteboard.choose(square)
+      whiteboard.put_down()
+    }
+    ...
   ></button>
 }

@@ -1,22 +1,29 @@
 // The state of the whiteboard, and all that a person can do to it. It can't reach the game.
 import storage
+import extra/undo { History }
 import ./court { Square }
 import ./drawing { Drawing, Refusal }
-import ./position { Habit, Role }
+import ./position { Habit, Position, Role }
 
 // Each tool works on the chosen square.
-pub type Tool = role(Role) | habit(Habit) | ball | remove
+pub type Tool = role(Role) | habit(Habit) | ball | move | remove
 
 // Something to tell the person, until their next press.
 pub type Notice = refused(Refusal)
 
 const center = Square { column: 4, row: 3 }
 
-live saved = storage.slot("whiteboard", Drawing(), on.outside_change: note_change())
+live saved = storage.slot("whiteboard", Drawing(), on.outside_change: start_afresh())
 pub live drawing = @saved.value
+
+var history = History<Drawing>.new(max_steps: Size.largest())
+pub live can_undo = @history.can_undo()
 
 pub var chosen = center
 pub live player = @drawing.player_at(@chosen)
+
+// Where the player who's being moved is. He stays there until he's put down on the chosen square.
+pub var lifted: Square? = none
 
 pub var notice: Notice? = none
 
@@ -24,7 +31,11 @@ pub var notice: Notice? = none
 pub var changes = 0
 pub var notices = 0
 
-pub fn open() { @notice = none }
+// This is for when the whiteboard is opened, or another tab has drawn on it. Undo stops there.
+pub fn start_afresh() {
+  @history.clear()
+  note_change()
+}
 
 pub fn choose(square: Square) {
   @chosen = square
@@ -37,14 +48,41 @@ pub fn apply(tool: Tool) {
     :role(role) => change(it => it.set_role(square, role))
     :habit(habit) => change(it => it.set_habit(square, habit))
     :ball => change(it => it.give_ball(square))
+    :move => if @lifted is none { lift(square) } else { put_down() }
     :remove => change(it => it.remove(square))
   }
 }
 
+pub fn lift(square: Square) {
+  choose(square)
+  if @player is none { tell(:refused(:nobody_there)) } else { @lifted = square }
+}
+
+pub fn put_down() {
+  (from, to) = (@lifted else return, @chosen)
+  change(it => it.move(from, to))
+}
+
+pub fn put_back() {
+  if @lifted.take() is some(square) { choose(square) }
+}
+
+pub fn copy_play(start: Position) {
+  copied = Drawing.copy_of(start) else panic("every play is five a side at most, with one shooter")
+  change(it => it = copied)
+}
+
+pub fn clear() { change(it => it = Drawing()) }
+
+pub fn take_back() {
+  var earlier = copy @drawing
+  if @history.undo(edit earlier) { show(earlier) }
+}
+
 fn change(make_change: fn(edit Drawing) fails Refusal) {
-  @notice = none
+  (@notice, @lifted) = (none, none)
   var next = copy @drawing
-  make_change(edit next) catch refusal { return tell(:refused(refusal)) }
+  @history.change(edit next, make_change) catch refusal { return tell(:refused(refusal)) }
   if next != @drawing { show(next) }
 }
 
@@ -55,7 +93,7 @@ fn show(next: Drawing) {
 
 fn note_change() {
   @changes += 1
-  @notice = none
+  (@notice, @lifted) = (none, none)
 }
 
 fn tell(news: Notice) {

@@ -1,6 +1,7 @@
-import test_tabs { BrowserTab, css, open_blank_tab }
+import test_tabs { BrowserTab, css, open_blank_tab, open_tab }
+import ./page_helpers { make_move }
 import ./whiteboard_helpers {
-  cell, notice, open_whiteboard, pictured, verdict, whiteboard_at, work_on,
+  button_on, notice, open_whiteboard, pictured, verdict, whiteboard_at, work_on,
 }
 
 with test_tabs
@@ -59,4 +60,67 @@ test "a play can still be drawn when nothing can be saved" {
   work_on(tab, "H3", ["Shooter"])
   work_on(tab, "E6", ["Teammate", "Give ball"])
   expect pictured(tab) == "H3sr E6tr E6" and verdict(tab) == "Par 1, with 3 ways to make it."
+}
+
+const game_seven = "A1dv B1ts B4tv C4ds H4dv I4tr G6ss H6ds H7ds I7ts B4"
+
+test "Copy this play gives the play's start, which takes no sixth player" {
+  tab = open_tab("/?play=24")
+  make_move(tab, "down-right", "up")
+  open_whiteboard(tab)
+  tab.click("Copy this play")
+  expect pictured(tab) == game_seven and verdict(tab) == "Par 4, with 1 way to make it."
+  for (square, role) in [("E1", "Teammate"), ("B1", "Defender"), ("E1", "Shooter")] {
+    work_on(tab, square, [role])
+    expect notice(tab) == "Five a side is the limit." and pictured(tab) == game_seven
+  }
+
+  work_on(tab, "G6", ["Veteran"])
+  expect notice(tab) == "" and verdict(tab) == "Par 2, with 4 ways to make it."
+  tab.click("Clear")
+  expect pictured(tab) == "" and verdict(tab) == "Add a shooter."
+  for _ in 0..2 { tab.click("Undo") }
+  expect pictured(tab) == game_seven and verdict(tab) == "Par 4, with 1 way to make it."
+}
+
+test "a new shooter makes a teammate of the old, and only one of ours can have the ball" {
+  tab = whiteboard_at("/?play=7")
+  tab.click("Copy this play")
+  expect verdict(tab) == "Par 1, with 1 way to make it."
+  work_on(tab, "G2", ["Veteran"])
+  expect verdict(tab) == "Par 3, with 1 way to make it."
+  work_on(tab, "B7", ["Shooter"])
+  expect pictured(tab) == "G2dv G3tv B7sv C7dv B7"
+  tab.click("Remove")
+  expect verdict(tab) == "Add a shooter."
+  work_on(tab, "G3", ["Shooter"])
+  expect verdict(tab) == "Give someone the ball."
+  work_on(tab, "C7", ["Give ball"])
+  expect notice(tab) == "Only one of ours can have the ball." and pictured(tab) == "G2dv G3sv C7dv"
+}
+
+test "Undo takes back each real change, as far as when the whiteboard was opened" {
+  tab = whiteboard_at("/?play=24")
+  work_on(tab, "H3", ["Shooter"])
+  tab.click("Close")
+  open_whiteboard(tab)
+  expect tab.is_disabled("Undo")
+  work_on(tab, "H3", ["Give ball", "Give ball", "Rookie", "Copy this play", "Copy this play"])
+  work_on(tab, "E1", ["Teammate", "Clear", "Clear"])
+  for earlier in [game_seven, "H3sr H3", "H3sr"] {
+    tab.click("Undo")
+    expect pictured(tab) == earlier
+  }
+
+  expect tab.is_disabled("Undo")
+  tab.reload()
+  open_whiteboard(tab)
+  expect pictured(tab) == "H3sr"
+}
+
+test "Undo never erases what another tab has drawn" {
+  (one, other) = (whiteboard_at("/"), whiteboard_at("/"))
+  work_on(one, "H3", ["Shooter"])
+  work_on(other, "E6", ["Teammate"])
+  expect one.is_disabled("Undo") and other.is_enabled("Undo")
 }

@@ -12,11 +12,11 @@ pub fn whiteboard_at(address: Str) -> BrowserTab {
   tab
 }
 
-pub fn cell(square: Str) -> Text { css("#square-{square}") }
+pub fn button_on(square: Str) -> Text { css("#square-{square}") }
 
 // Chooses a square, and then presses each of these buttons.
 pub fn work_on(tab: BrowserTab, square: Str, tools: [Str]) {
-  tab.click(cell(square))
+  tab.click(button_on(square))
   for tool in tools { tab.click(tool) }
 }
 
@@ -28,20 +28,20 @@ pub fn notice(tab: BrowserTab) -> Text { tab.texts(css(".advice [role=status]"))
 // he's drawn and how he's dressed, and his square has to say the same to a screen reader.
 pub fn pictured(tab: BrowserTab) -> Text {
   var parts = List<Text>()
-  for i in 1..=tab.count(css(".sketch .figure")) {
+  for i in 1..=tab.count(css(".sketch .players > *")) {
     figure = css(".sketch .players > :nth-child({i})")
     ["figure", role, habit, _] = (tab.attribute(figure, "class") else "").split(' ').list() else {
       panic("a figure has a role and a habit")
     }
 
     square = square_under(tab, figure)
-    expect tab.name_of(cell(square)).starts_with("{habit} {role} on {square}")
+    expect tab.name_of(button_on(square)).starts_with("{habit} {role} on {square}")
     parts.push("{square}{role[..1]}{habit[..1]}")
   }
 
   if tab.count(css(".sketch .ball")) > 0 {
     square = square_under(tab, css(".sketch .ball"))
-    expect tab.name_of(cell(square)).ends_with(", with the ball")
+    expect tab.name_of(button_on(square)).ends_with(", with the ball")
     parts.push(square)
   }
 

@@ -17,6 +17,9 @@
 }
 
 .easel > * { margin: 0 }
+.app .easel > header { flex-wrap: wrap; gap: 0.6rem 0.25rem }
+.edits { order: 1; flex: 1 1 100%; display: flex; gap: 0.5rem }
+.edits button { flex: auto; min-height: 2.5rem; padding-inline: 0.4rem }
 
 /* In a short window, the court stays in sight while the tray scrolls past it. */
 .sketch {
@@ -38,6 +41,10 @@
 .app .squares button { flex: 1; min-width: 0; height: auto; min-height: 0; padding: 0; border-radius: 14%; outline: none; touch-action: manipulation }
 .app .squares [aria-selected="true"] { z-index: 1; box-shadow: 0 0 0 0.6cqw var(--look), 0 0 0 calc(0.6cqw + 2px) var(--ink) }
 .app .squares button:focus-visible { outline: 3px solid var(--chalk); outline-offset: calc(0.6cqw + 2px) }
+.app .squares .taken { cursor: grab; touch-action: none }
+.app .moving .squares button { cursor: grabbing }
+.app .moving [aria-selected="true"] { border: 2px dashed var(--ink) }
+.ghost-figure { opacity: 0.55 }
 
 .verdict {
   display: grid;
@@ -77,6 +84,10 @@
   .app .whiteboard { --margin: 0px; --padding: 0.5rem; width: 100vw; height: 100dvh; max-height: none; border: 0; border-radius: 0 }
   .easel { grid-template-columns: minmax(0, calc(var(--court-height) * 960 / 760)) var(--tray-width); justify-content: center; gap: 0.3rem var(--padding) }
   .app .easel h2 { font-size: 1.3rem }
+  .app .easel > header { flex-wrap: nowrap }
+  .edits { order: 0; flex: 1 0 auto; justify-content: end; gap: 0.25rem }
+  .edits button { flex: none; min-height: 2.25rem; font-size: 0.8rem }
+  .edits svg { display: none }
   .sketch > svg { aspect-ratio: 960 / 760 }
   .verdict { min-height: 2rem; padding: 0.1rem 0.25rem; font-size: 0.92rem }
   .advice { min-height: 1.35em; font-size: 0.82rem }

@@ -1,6 +1,7 @@
 // The dialog in which to draw up a play.
 import icons { Icon }
 import widgets/dialog
+import ./drawing_keys
 import ./game
 import ./picture/figure { Ball, Portrait }
 import ./point { Point }
@@ -14,7 +15,7 @@ pub view Easel(on.close) {
   // It's worked out here, so that a drawing costs nothing while the whiteboard is closed.
   live verdict = judge(whiteboard.drawing)
 
-  <dialog.Dialog class="whiteboard" aria-label="Whiteboard" on.close={on.close()}>
+  <dialog.Dialog class="whiteboard" aria-label="Whiteboard" on.keydown={drawing_keys.press(event)} on.close={on.close()}>
     <div class="easel">
       <header>
         <h2>"Whiteboard"</h2>
@@ -44,6 +45,7 @@ pub view Easel(on.close) {
         if whiteboard.notice is none { {prompt()} }
       </p>
       <Tray/>
+      <p class="key-guide">"The arrows choose a square, and the digits work the tray. Enter picks a player up and puts him down. Backspace undoes."</p>
     </div>
   </dialog.Dialog>
 }
@@ -110,7 +112,13 @@ view Tray() {
 
 // Like the pads, these aren't ever disabled, so that they can say why they won't work.
 view ToolButton(tool: Tool, children: view(), ...button) {
-  <button on.click={whiteboard.apply(tool)} ...>children()<span>{label(tool)}</span></button>
+  live shortcut = drawing_keys.key_for(tool)
+
+  <button aria-label={label(tool)} aria-keyshortcuts={@shortcut} on.click={drawing_keys.apply(tool)} ...>
+    children()
+    <span>{label(tool)}</span>
+    <kbd>{@shortcut}</kbd>
+  </button>
 }
 
 table label(tool: Tool) -> Str {

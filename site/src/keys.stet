@@ -49,17 +49,17 @@ const commands: List<Command<Action>> = tools
   + Direction.all.map(direction => aiming(:look(direction)))
   + Direction.all.map(direction => aiming(:throw(direction)))
 
-// What a QWERTY keyboard types at this place, if that's a letter or is on a pad. Otherwise it's "".
+// What a QWERTY keyboard types at this place, if that's a letter or a digit, or is on a pad. Otherwise it's "".
 fn qwerty_key(place: Str, is_shifted: Bool) -> Text {
   match place {
     "Comma" => if is_shifted { "<" } else { "," }
     "Period" => if is_shifted { ">" } else { "." }
-    else => (place.strip_prefix("Key") else "").lower_ascii()
+    else => (place.strip_prefix("Key") else place.strip_prefix("Digit") else "").lower_ascii()
   }
 }
 
 // Backspace is itself wherever it is, and a key with no known place has only its letter to go by.
-fn as_on_qwerty(event: KeyEvent) -> KeyEvent {
+pub fn as_on_qwerty(event: KeyEvent) -> KeyEvent {
   if event.key == "Backspace" or event.code is "" | "Unidentified" { return event }
   KeyEvent { ..event, key: qwerty_key(event.code, event.shift) }
 }

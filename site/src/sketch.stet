@@ -102,6 +102,13 @@ view Cell(square: Square, ...button) {
     "{@name}, empty"
   }
 
+  // Enter on the chosen square is a click with no count. A pointer has dragging and Move instead.
+  fn click(event: PointerEvent) {
+    if event.click_count == 0 and @is_chosen { return whiteboard.apply(:move) }
+    whiteboard.choose(square)
+    whiteboard.put_down()
+  }
+
   <button
     id="square-{@name}"
     class="plain"
@@ -111,10 +118,7 @@ view Cell(square: Square, ...button) {
     aria-selected={@is_chosen}
     tabindex={if @is_chosen { 0 } else { -1 }}
     autofocus={@is_chosen}
-    on.click={
-      whiteboard.choose(square)
-      whiteboard.put_down()
-    }
+    on.click={click(event)}
     ...
   ></button>
 }

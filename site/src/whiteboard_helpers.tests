@@ -56,3 +56,7 @@ fn square_under(tab: BrowserTab, target: Str) -> Text {
 
   "{"ABCDEFGHI"[x / 100..x / 100 + 1]}{y / 100 + 1}"
 }
+
+pub fn press_keys(tab: BrowserTab, keys: Str) {
+  for key in keys.words() { tab.press(key) }
+}

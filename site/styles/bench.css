@@ -63,14 +63,14 @@
 }
 
 .pad button span { display: grid }
-.pad kbd { all: unset; position: absolute; right: 4px; bottom: 1px; font: 700 0.68rem ui-monospace, monospace; opacity: 0.7 }
+.pad kbd, .tray kbd { all: unset; position: absolute; right: 4px; bottom: 1px; font: 700 0.68rem ui-monospace, monospace; opacity: 0.7 }
 .pad button svg { width: 1.4rem; height: 1.4rem; stroke-width: 2.6 }
 .pad.current button:not(.unavailable) { border-color: color-mix(in srgb, var(--tone) 55%, var(--panel)) }
 .pad button.unavailable { color: #596089; background: none; cursor: not-allowed }
 .pad button[aria-pressed="true"] { color: var(--ink); background: var(--tone) }
 
 @media (hover: none) {
-  .pad kbd { display: none }
+  .pad kbd, .tray kbd { display: none }
 }
 
 @media (hover: hover) {

@@ -74,6 +74,11 @@
 .app .tray button[aria-pressed="true"] { border-color: var(--look); color: var(--look); box-shadow: inset 0 0 0 1px var(--look) }
 .tray .unavailable { cursor: not-allowed }
 .tray .unavailable > * { opacity: 0.4 }
+.key-guide { color: var(--dim); font-size: 0.8rem; line-height: 1.35 }
+
+@media (hover: none) {
+  .key-guide { display: none }
+}
 
 @media (hover: hover) {
   .app .squares button:hover { background: #ffffff50 }
@@ -87,7 +92,7 @@
   .app .easel > header { flex-wrap: nowrap }
   .edits { order: 0; flex: 1 0 auto; justify-content: end; gap: 0.25rem }
   .edits button { flex: none; min-height: 2.25rem; font-size: 0.8rem }
-  .edits svg { display: none }
+  .edits svg, .tray kbd, .key-guide { display: none }
   .sketch > svg { aspect-ratio: 960 / 760 }
   .verdict { min-height: 2rem; padding: 0.1rem 0.25rem; font-size: 0.92rem }
   .advice { min-height: 1.35em; font-size: 0.82rem }

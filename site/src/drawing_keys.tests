@@ -1,7 +1,7 @@
 import test_tabs { BrowserTab, css, open_tab }
 import ./page_helpers { clock, coach, make_move, play_by_play }
 import ./whiteboard_helpers {
-  button_on, notice, open_whiteboard, pictured, press_keys, verdict, whiteboard_at,
+  button_on, copied_query, notice, open_whiteboard, pictured, press_keys, verdict, whiteboard_at,
 }
 
 with test_tabs
@@ -64,4 +64,35 @@ test "nothing on the whiteboard moves the possession, or charges it a hint" {
   }
 
   expect tab.texts(css(".result .earned")) == ["Scored", "Made par", "No hints"]
+}
+
+test "a play can be drawn and sent by keyboard alone" {
+  tab = open_tab("/")
+  tab_to(tab, "Playbook", "tab")
+  tab.press("enter")
+  tab_to(tab, "Draw up a play", "tab")
+  tab.press("enter")
+  for (keys, said) in [
+    ("", "Add a shooter."),
+    ("right right right up 1", "Give someone the ball."),
+    ("7", "The shooter is already open with the ball."),
+    ("left left left down down down 2 7", "Par 1, with 3 ways to make it."),
+  ] {
+    press_keys(tab, keys)
+    expect verdict(tab) == said
+  }
+
+  press_keys(tab, "right up tab tab tab enter")
+  expect verdict(tab) == "Par 1, with 4 ways to make it."
+  tab_to(tab, "Copy link", "shift+tab")
+  tab.press("enter")
+  expect copied_query(tab) == "play=own-H3sr-F5dr-E6tr-E6"
+}
+
+fn tab_to(tab: BrowserTab, target: Str, key: Str) {
+  for _ in 0..8 {
+    if not tab.is_focused(target) { tab.press(key) }
+  }
+
+  expect tab.is_focused(target)
 }

@@ -1,13 +1,15 @@
 // The dialog in which to draw up a play.
+import browser
 import icons { Icon }
 import widgets/dialog
 import ./drawing_keys
 import ./game
+import ./navigation
 import ./picture/figure { Ball, Portrait }
 import ./point { Point }
 import ./position { Habit, Role }
 import ./sketch { Sketch }
-import ./verdict { judge }
+import ./verdict { DrawnPlay, Verdict, judge }
 import ./whiteboard { Notice, Tool }
 import ./words
 
@@ -32,22 +34,59 @@ pub view Easel(on.close) {
           <Icon name={icons.x}/>
         </button>
       </header>
-      <p class="verdict" role="status" class.good={@verdict is :playable(_, _)}>
-        <span key={whiteboard.changes}>{@verdict.text()}</span>
-      </p>
+      <Outcome verdict={@verdict} on.play={on.close()}/>
       <Sketch/>
-      <p class="advice">
-        <span role="status">
-          if whiteboard.notice is some(notice) {
-            <strong key={whiteboard.notices}>{explain(notice)}</strong>
-          }
-        </span>
-        if whiteboard.notice is none { {prompt()} }
-      </p>
+      <Advice/>
       <Tray/>
       <p class="key-guide">"The arrows choose a square, and the digits work the tray. Enter picks a player up and puts him down. Backspace undoes."</p>
     </div>
   </dialog.Dialog>
+}
+
+// The buttons keep the focus when a change takes the play away, so they aren't really disabled.
+view Outcome(verdict: Verdict, on.play) {
+  live drawn: DrawnPlay? = if verdict is :playable(play, _) { play } else { none }
+
+  <div class="outcome">
+    <p class="verdict" role="status" class.good={@drawn is not none}>
+      <span key={whiteboard.changes}>{verdict.text()}</span>
+    </p>
+    <button
+      class="primary"
+      aria-disabled={@drawn is none}
+      on.click={
+        navigation.open_drawn(@drawn else return)
+        on.play()
+      }
+    >
+      <Icon name={icons.play}/>"Play it"
+    </button>
+    <button aria-disabled={@drawn is none} on.click={whiteboard.copy_link(@drawn else return)}>
+      <Icon name={icons.link}/>"Copy link"
+    </button>
+  </div>
+}
+
+// The plain prompt isn't announced, since the chosen square says as much.
+view Advice() {
+  <p class="advice">
+    <span role="status">
+      if whiteboard.notice is some(notice) {
+        <strong key={whiteboard.notices}>{explain(notice)}</strong>
+      } else if whiteboard.lifted is some(from) {
+        <strong>"Moving from {words.square_name(from)}. Choose an empty square."</strong>
+      }
+    </span>
+    if whiteboard.notice is some(:not_copied(address)) {
+      <textarea readonly autofocus aria-label="Link" value={address} on.mount={select_all(element)}></textarea>
+    } else if whiteboard.notice is none and whiteboard.lifted is none {
+      {prompt()}
+    }
+  </p>
+}
+
+fn select_all(element: Element) {
+  if element.as<HTMLTextAreaElement>() is some(field) { field.select() }
 }
 
 fn explain(notice: Notice) -> Str {
@@ -56,11 +95,13 @@ fn explain(notice: Notice) -> Str {
     :refused(:square_is_taken) => "That square is taken."
     :refused(:nobody_there) => "Choose a player first."
     :refused(:not_one_of_ours) => "Only one of ours can have the ball."
+    :copied => "Link copied. Send it to a friend."
+    :not_copied(_) => "The browser wouldn't copy the link, so here it is."
   }
 }
 
 fn prompt() -> Text {
-  if whiteboard.lifted is some(from) { return "Moving from {words.square_name(from)}. Choose an empty square." }
+  
   player = whiteboard.player
     else return "Pick a role for {words.square_name(whiteboard.chosen)}, or choose another square."
 

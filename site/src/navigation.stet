@@ -4,6 +4,7 @@ import ./choice { Choice }
 import ./game
 import ./pickup { Level }
 import ./playbook
+import ./verdict { DrawnPlay }
 
 task follow_address {
   restart on router.url
@@ -20,6 +21,12 @@ task follow_address {
 
 pub fn deal(level: Level) {
   router.push(Choice.pickup(u32(Random.below(100000)), level).address())
+}
+
+// If it's open already, the address has nothing to change, so it's restarted.
+pub fn open_drawn(drawn: DrawnPlay) {
+  wanted = Choice.drawn(drawn)
+  if wanted == game.chosen { game.rewind_to(0) } else { router.push(wanted.address()) }
 }
 
 // After the last play in the book, there are always more pickup games.

@@ -1,15 +1,18 @@
 // The state of the whiteboard, and all that a person can do to it. It can't reach the game.
+import browser
 import storage
 import extra/undo { History }
+import ./choice { Choice }
 import ./court { Square }
 import ./drawing { Drawing, Refusal }
 import ./position { Habit, Position, Role }
+import ./verdict { DrawnPlay }
 
 // Each tool works on the chosen square.
 pub type Tool = role(Role) | habit(Habit) | ball | move | remove
 
 // Something to tell the person, until their next press.
-pub type Notice = refused(Refusal)
+pub type Notice = refused(Refusal) | copied | not_copied(address: Text)
 
 const center = Square { column: 4, row: 3 }
 
@@ -77,6 +80,18 @@ pub fn clear() { change(it => it = Drawing()) }
 pub fn take_back() {
   var earlier = copy @drawing
   if @history.undo(edit earlier) { show(earlier) }
+}
+
+pub action copy_link(drawn: DrawnPlay) {
+  restart if running
+
+  address = "{window.origin}{window.location.pathname}{Choice.drawn(drawn).address()}"
+  is_copied = await Clipboard.write(address)
+
+  // The browser may have taken a while, and the link is only news of the drawing that's showing.
+  if drawn.drawing == @drawing {
+    tell(if is_copied { :copied } else { :not_copied(address) })
+  }
 }
 
 fn change(make_change: fn(edit Drawing) fails Refusal) {

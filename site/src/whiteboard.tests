@@ -1,22 +1,55 @@
 import test_tabs { BrowserTab, css, open_blank_tab, open_tab }
-import ./page_helpers { make_move }
+import ./page_helpers { clock, make_move }
 import ./whiteboard_helpers {
-  button_on, notice, open_whiteboard, pictured, verdict, whiteboard_at, work_on,
+  button_on, copied_query, notice, open_whiteboard, pictured, verdict, whiteboard_at, work_on,
 }
 
 with test_tabs
 
-test "the whiteboard starts empty, and gives a verdict after each change" {
+fn expect_no_play(tab: BrowserTab) {
+  for button in ["Play it", "Copy link"] {
+    expect tab.is_disabled(button)
+    tab.press_in(button, "enter")
+  }
+
+  expect tab.address() == "/?play=1" and tab.copied() is none and notice(tab) == ""
+}
+
+test "the whiteboard starts empty, and only lets a drawing be played or sent once it has a par" {
   tab = whiteboard_at("/")
   expect pictured(tab) == "" and verdict(tab) == "Add a shooter."
+  expect_no_play(tab)
   work_on(tab, "H3", ["Shooter"])
   expect pictured(tab) == "H3sr" and verdict(tab) == "Give someone the ball."
+  expect_no_play(tab)
   tab.click("Give ball")
   expect verdict(tab) == "The shooter is already open with the ball."
+  expect_no_play(tab)
   work_on(tab, "E6", ["Teammate", "Give ball"])
   expect verdict(tab) == "Par 1, with 3 ways to make it."
   work_on(tab, "F5", ["Defender"])
   expect pictured(tab) == "H3sr F5dr E6tr E6" and verdict(tab) == "Par 1, with 4 ways to make it."
+  tab.click("Copy link")
+  expect notice(tab) == "Link copied. Send it to a friend."
+  expect copied_query(tab) == "play=own-H3sr-F5dr-E6tr-E6"
+  tab.click("Veteran")
+  expect notice(tab) == ""
+}
+
+test "Play it opens the drawing at its start, even if it's the play that's open" {
+  tab = whiteboard_at("/?play=1")
+  tab.click("Copy this play")
+  for _ in 0..2 {
+    tab.click("Play it")
+    expect tab.address() == "/?play=own-C3dr-H3sr-C4tr-F5dr-E6tr-E6"
+      and tab.count(css("dialog")) == 0
+    expect tab.texts(css(".eyebrow")) == ["Drawn play · Par 1"] and clock(tab) == "4 passes left"
+    make_move(tab, "right", "up-left")
+    open_whiteboard(tab)
+  }
+
+  tab.back()
+  expect tab.address() == "/?play=1"
 }
 
 test "the tray shows what the chosen player is, and says why a tool won't work" {
@@ -70,11 +103,16 @@ test "Copy this play gives the play's start, which takes no sixth player" {
   open_whiteboard(tab)
   tab.click("Copy this play")
   expect pictured(tab) == game_seven and verdict(tab) == "Par 4, with 1 way to make it."
+  tab.click("Copy link")
+  expect copied_query(tab) == "play=own-A1dv-B1ts-B4tv-C4ds-H4dv-I4tr-G6ss-H6ds-H7ds-I7ts-B4"
   for (square, role) in [("E1", "Teammate"), ("B1", "Defender"), ("E1", "Shooter")] {
     work_on(tab, square, [role])
     expect notice(tab) == "Five a side is the limit." and pictured(tab) == game_seven
   }
 
+  work_on(tab, "A1", ["Move"])
+  tab.click(button_on("B1"))
+  expect pictured(tab) == game_seven
   work_on(tab, "G6", ["Veteran"])
   expect notice(tab) == "" and verdict(tab) == "Par 2, with 4 ways to make it."
   tab.click("Clear")

@@ -60,3 +60,11 @@ fn square_under(tab: BrowserTab, target: Str) -> Text {
 pub fn press_keys(tab: BrowserTab, keys: Str) {
   for key in keys.words() { tab.press(key) }
 }
+
+// What follows the "?" of the whole address that was copied.
+pub fn copied_query(tab: BrowserTab) -> Text {
+  copied = tab.copied() else ""
+  (page, query) = copied.cut('?')
+  expect page.starts_with("http") and page.ends_with("/")
+  query else ""
+}

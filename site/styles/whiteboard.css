@@ -46,10 +46,15 @@
 .app .moving [aria-selected="true"] { border: 2px dashed var(--ink) }
 .ghost-figure { opacity: 0.55 }
 
+.outcome { display: grid; grid-template-columns: 1fr 1fr; gap: 0.5rem }
+.outcome button { min-height: 2.75rem }
+
 .verdict {
+  grid-column: 1 / -1;
   display: grid;
   place-items: center;
   min-height: 4.25rem;
+  margin: 0;
   padding: 0.25rem 0.5rem;
   border: 2px solid var(--edge);
   border-radius: 8px;
@@ -65,6 +70,7 @@
 .verdict.good { border-color: currentColor; color: var(--open) }
 .advice { align-content: center; min-height: 2.7em; color: var(--dim); font-size: 0.9rem; line-height: 1.35 }
 .advice strong { color: var(--look) }
+.advice textarea { width: 100%; min-height: 0; margin-top: 0.25rem; resize: none; word-break: break-all }
 
 .tray { display: grid; gap: 0.5rem }
 .tray > div { display: grid; grid-template-columns: repeat(3, minmax(0, 1fr)); gap: 0.5rem }
@@ -92,9 +98,11 @@
   .app .easel > header { flex-wrap: nowrap }
   .edits { order: 0; flex: 1 0 auto; justify-content: end; gap: 0.25rem }
   .edits button { flex: none; min-height: 2.25rem; font-size: 0.8rem }
-  .edits svg, .tray kbd, .key-guide { display: none }
+  .edits svg, .outcome svg, .tray kbd, .key-guide { display: none }
   .sketch > svg { aspect-ratio: 960 / 760 }
-  .verdict { min-height: 2rem; padding: 0.1rem 0.25rem; font-size: 0.92rem }
+  .outcome { grid-template-columns: 1fr auto auto; gap: 0.3rem }
+  .outcome button { height: auto; padding-inline: 0.5rem; font-size: 0.85rem }
+  .verdict { grid-column: auto; min-height: 2.75rem; padding: 0.1rem 0.25rem; font-size: 0.85rem }
   .advice { min-height: 1.35em; font-size: 0.82rem }
   .tray, .tray > div { gap: 0.3rem }
   .tray button { flex-flow: row wrap; gap: 0 0.3rem; min-height: 2.5rem; padding: 0.1rem; font-size: 0.8rem }

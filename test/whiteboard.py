@@ -1,0 +1,95 @@
+#!/usr/bin/env python3
+"""Checks in Chromium what a page test of the whiteboard can't.
+
+That's a site in a folder, a clipboard that refuses, other keyboards, and the built page's speed.
+"""
+import os, time
+from support.chromium import open_tab
+
+# The site is served from inside a folder.
+os.environ["SITE"], FOLDER = os.path.split(os.path.abspath(os.environ["SITE"]))
+
+# A search for the drawings that give the solver most to do found these.
+HEAVIEST = {
+    "own-A1tr-B1tv-C1dr-D1dv-A2tv-B2tv-C2sv-A3dr-A4ds-B4dv-A1": "Par 4, with 117 ways to make it.",
+    "own-A1tv-B1tv-C1dv-A2tv-B2tv-C2dv-A3dv-B3dv-G6sr-G7dr-A1": "Par 4, with 14 ways to make it.",
+}
+
+CLIPBOARD = """
+navigator.clipboard.writeText = text => new Promise((resolve, reject) => {
+  window.asked = { text, allow: resolve, refuse: () => reject(new DOMException("", "NotAllowedError")) }
+})
+document.execCommand = () => false
+"""
+
+
+def press(tab, label):
+    """The game behind the whiteboard has an Undo too."""
+    tab.run(f"""[...document.querySelectorAll("dialog button")]
+      .find(it => (it.ariaLabel ?? it.textContent) == "{label}").click()""")
+
+
+def open_whiteboard(tab, query):
+    tab.visit(f"/{FOLDER}/{query}")
+    tab.run("button('Playbook').click()")
+    press(tab, "Draw up a play")
+
+
+def copy_the_whole_address_or_show_it(tab):
+    open_whiteboard(tab, "?from=mail&play=1#top")
+    link = f"{tab.origin}/{FOLDER}/?play=own-C3dr-H3sr-C4tr-F5dr-E6tr-E6"
+    tab.run(CLIPBOARD)
+    press(tab, "Copy this play")
+    press(tab, "Copy link")
+    assert tab.run("asked.text") == link and "copied" not in tab.text(".advice")
+    tab.run("asked.allow()")
+    assert tab.text(".advice").startswith("Link copied.")
+
+    press(tab, "Copy link")
+    tab.run("asked.refuse()")
+    tab.wait_until("document.querySelector('.advice textarea:focus')")
+    assert tab.run("getSelection().toString()") == link
+    assert "wouldn't copy" in tab.text(".advice [role=status]")
+
+    # The link goes with its drawing, even if the refusal comes late.
+    press(tab, "Copy link")
+    press(tab, "Clear")
+    tab.run("asked.refuse()")
+    assert tab.run("document.querySelector('.advice textarea')") is None
+
+    press(tab, "Undo")
+    press(tab, "Play it")
+    assert tab.run("location.href") == link
+
+
+def leave_the_game_alone_when_nothing_has_the_focus(tab):
+    open_whiteboard(tab, "?play=1")
+    tab.run("document.activeElement.blur()")
+    for letter in "qoh":
+        tab.press(f"Key{letter.upper()}", letter)
+    assert tab.text(".clock") == "4 passes left" and tab.text(".coach").startswith("Choose")
+
+
+def draw_on_a_french_keyboard(tab):
+    open_whiteboard(tab, "?play=1")
+    press(tab, "Clear")
+    for place, typed in [("Digit2", "é"), ("Digit6", "-"), ("Digit7", "è")]:
+        tab.press(place, typed)
+    chosen = tab.run("document.activeElement.ariaLabel")
+    assert chosen == "veteran teammate on E4, with the ball", chosen
+
+
+def judge_the_heaviest_drawings(tab):
+    for link, verdict in HEAVIEST.items():
+        open_whiteboard(tab, f"?play={link}")
+        began = time.monotonic()
+        press(tab, "Copy this play")
+        assert tab.text(".verdict") == verdict, tab.text(".verdict")
+        print(f"{link} took {time.monotonic() - began:.2f} s")
+
+
+with open_tab() as tab:
+    copy_the_whole_address_or_show_it(tab)
+    leave_the_game_alone_when_nothing_has_the_focus(tab)
+    draw_on_a_french_keyboard(tab)
+    judge_the_heaviest_drawings(tab)

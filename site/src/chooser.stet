@@ -1,12 +1,18 @@
 // The dialog in which to choose a play.
 import icons { Icon }
 import widgets/dialog
+import ./cabinet
 import ./choice { Choice }
+import ./filing { Card }
 import ./game
+import ./link
 import ./navigation
 import ./pickup { Level }
 import ./playbook { Entry }
 import ./point { center_of }
+import ./position { Player }
+import ./record { Stars }
+import ./words
 
 pub view Chooser(on.draw, on.close) {
   <dialog.Dialog class="chooser" aria-label="Playbook" on.close={on.close()}>
@@ -34,6 +40,7 @@ pub view Chooser(on.draw, on.close) {
       <p><strong>"Whiteboard."</strong>" Make your own play, and send it to a friend."</p>
       <button on.click={on.draw()}><Icon name={icons.pencil}/>"Draw up a play"</button>
     </div>
+    <DrawnPlays on.open={on.close()}/>
     for i, chapter in playbook.chapters key i {
       before = playbook.chapters[..i].sum(earlier => earlier.entries.size)
       <h3>{chapter.title}</h3>
@@ -48,21 +55,61 @@ pub view Chooser(on.draw, on.close) {
 
 view Tile(entry: Entry, number: Int, ...a) {
   live choice = Choice.set_play(number)
-  live stars = game.best.stars(entry.name)
 
   <a class="tile" href={@choice.address()} aria-current={if game.chosen == @choice { "page" }} ...>
-    <svg viewBox="-20 -20 940 740" aria-hidden="true">
-      <path d="M 300 -20 V 300 H 600 V -20 M 100 -20 V 150 a 350 350 0 0 0 700 0 V -20"/>
-      for who, player in entry.play.start.players key who {
-        at = center_of(player.square)
-        <circle class={player.role.name} cx={at.x} cy={at.y} r="42"/>
-      }
-    </svg>
+    <Thumbnail players={entry.play.start.players}/>
     <span>"{number}. {entry.name}"</span>
-    if @stars > 0 {
-      <span class="stars" role="img" aria-label="{@stars} of 3 stars">
-        "{"★".repeat(@stars)}{"☆".repeat(3 - @stars)}"
-      </span>
-    }
+    <StarBadge stars={game.best.stars(entry.name)}/>
   </a>
+}
+
+// The list has a tabindex so that it takes the focus from a play that's removed.
+view DrawnPlays(on.open) {
+  <div tabindex="-1" class="drawn">
+    if not cabinet.listed.is_empty() {
+      <h3>"Drawn plays"</h3>
+      <ul class="tiles" aria-label="Drawn plays">
+        for (name, card) in cabinet.listed key name {
+          <DrawnTile name={name} card={card} on.click={on.open()}/>
+        }
+      </ul>
+    }
+  </div>
+}
+
+view DrawnTile(name: Str, card: Card, ...a) {
+  live drawing = link.parse(name)
+
+  sketch = @drawing else return
+  // These plays all have one name, so a screen reader tells them apart by their players.
+  lineup = sketch.players.map(words.describe).join(", ")
+  <li>
+    <a class="tile" href="?play={name}" aria-current={if game.chosen.saved_name() == name { "page" }} ...>
+      <Thumbnail players={sketch.players}/>
+      <span>"Par {card.par}"</span>
+      <StarBadge stars={card.stars}/>
+      <span class="sr-only">{lineup}</span>
+    </a>
+    <button class="ghost icon" aria-label="Remove the play with {lineup}" on.click={cabinet.remove(name)}>
+      <Icon name={icons.trash_2}/>
+    </button>
+  </li>
+}
+
+view Thumbnail(players: [Player]) {
+  <svg viewBox="-20 -20 940 740" aria-hidden="true">
+    <path d="M 300 -20 V 300 H 600 V -20 M 100 -20 V 150 a 350 350 0 0 0 700 0 V -20"/>
+    for who, player in players key who {
+      at = center_of(player.square)
+      <circle class={player.role.name} cx={at.x} cy={at.y} r="42"/>
+    }
+  </svg>
+}
+
+view StarBadge(stars: Stars) {
+  if stars > 0 {
+    <span class="stars" role="img" aria-label="{stars} of 3 stars">
+      "{"★".repeat(stars)}{"☆".repeat(3 - stars)}"
+    </span>
+  }
 }

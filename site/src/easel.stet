@@ -55,7 +55,7 @@ view Outcome(verdict: Verdict, on.play) {
       class="primary"
       aria-disabled={@drawn is none}
       on.click={
-        navigation.open_drawn(@drawn else return)
+        navigation.file_and_open(@drawn else return)
         on.play()
       }
     >

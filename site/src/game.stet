@@ -1,5 +1,6 @@
 // The state of the game, and all that a person can do to it.
 import storage
+import ./cabinet
 import ./choice { Choice }
 import ./court { Direction }
 import ./film
@@ -148,6 +149,7 @@ fn charge_saved_hint() {
 }
 
 fn save_stars() {
+  if @chosen is :drawn(drawn) { return cabinet.file(drawn, @result.stars()) }
   if @chosen is not :set_play(_) { return }
   (name, stars) = (copy @entry.name, @result.stars())
   @saved.change(it => it.add(name, stars))

@@ -1,5 +1,6 @@
 // Moves from play to play, by way of the page's address.
 import router
+import ./cabinet
 import ./choice { Choice }
 import ./game
 import ./pickup { Level }
@@ -24,7 +25,8 @@ pub fn deal(level: Level) {
 }
 
 // If it's open already, the address has nothing to change, so it's restarted.
-pub fn open_drawn(drawn: DrawnPlay) {
+pub fn file_and_open(drawn: DrawnPlay) {
+  cabinet.file(drawn, 0)
   wanted = Choice.drawn(drawn)
   if wanted == game.chosen { game.rewind_to(0) } else { router.push(wanted.address()) }
 }

@@ -21,6 +21,13 @@
 .tile .defender { fill: #ff5468 }
 .total { margin: 0 0.75rem 0 auto; color: var(--dim); font-weight: 600 }
 .stars { position: absolute; top: -0.3rem; right: -0.2rem; padding: 0 0.35rem; border-radius: 1rem; color: var(--ink); background: var(--look) }
+.drawn { outline: none }
+.drawn ul { margin-bottom: 0; padding: 0; list-style: none }
+.drawn li { position: relative; margin: 0 }
+.drawn .tile { display: block }
+.drawn .tile > svg { margin-bottom: 0 }
+.drawn .tile > svg + span { line-height: 2.25rem }
+.drawn button { position: absolute; right: 0; bottom: 0; width: 2.25rem; height: 2.25rem; color: var(--dim) }
 
 /* How to play. */
 .help { width: 40rem; max-width: calc(100vw - 1rem) }

@@ -1,0 +1,149 @@
+import test_tabs { BrowserTab, css, open_blank_tab, open_tab, wait }
+import ./page_helpers { make_move }
+import ./whiteboard_helpers {
+  button_on, open_whiteboard, pictured, verdict, whiteboard_at, work_on,
+}
+
+with test_tabs
+
+// The drawn plays in the Playbook, each as its link, its par and its stars, and then the total.
+fn playbook_of(tab: BrowserTab) -> List<Text> {
+  tab.click("Playbook")
+  var lines = List<Text>()
+  for i in 1..=tab.count(css(".drawn li")) {
+    tile = ".drawn li:nth-child({i}) a"
+    shown = tab.texts(css("{tile} > span:not(.sr-only)")).join(" ")
+    lines.push("{tab.attribute(css(tile), "href") else ""} {shown}")
+  }
+
+  expect tab.is_visible("Drawn plays") == not lines.is_empty()
+  lines.append(tab.texts(css(".total")))
+  tab.click("Close")
+  lines
+}
+
+fn awards(tab: BrowserTab) -> Int { tab.count(css(".result .earned")) }
+
+fn draw_two_on_none(tab: BrowserTab) {
+  tab.click("Clear")
+  work_on(tab, "H3", ["Shooter"])
+  work_on(tab, "E6", ["Teammate", "Give ball"])
+}
+
+test "a drawn play is filed with its own stars, which aren't among the 72" {
+  tab = whiteboard_at("/")
+  draw_two_on_none(tab)
+  work_on(tab, "F5", ["Defender", "Move"])
+  tab.click(button_on("H4"))
+  expect verdict(tab) == "There's no way to score in four passes." and tab.is_disabled("Play it")
+  work_on(tab, "H3", ["Give ball"])
+  expect verdict(tab) == "There's no way to score in four passes."
+  work_on(tab, "H4", ["Sophomore"])
+  expect verdict(tab) == "Par 4, with 12 ways to make it."
+  tab.reload()
+  open_whiteboard(tab)
+  expect pictured(tab) == "H3sr H4ds E6tr H3" and verdict(tab) == "Par 4, with 12 ways to make it."
+  tab.click("Play it")
+  expect tab.address() == "/?play=own-H3sr-H4ds-E6tr-H3"
+  expect tab.texts(css(".eyebrow")) == ["Drawn play · Par 4"]
+  expect playbook_of(tab) == ["?play=own-H3sr-H4ds-E6tr-H3 Par 4", "0 of 72 stars"]
+  make_move(tab, "right", "down-left")
+  make_move(tab, "down-right", "up-right")
+  make_move(tab, "up-right", "down-left")
+  make_move(tab, "down", "up-right")
+  expect awards(tab) == 3
+  expect playbook_of(tab) == ["?play=own-H3sr-H4ds-E6tr-H3 Par 4 ★★★", "0 of 72 stars"]
+  tab.click("Next play")
+  expect tab.address() == "/?play=1"
+}
+
+const copy_of_first = "?play=own-C3dr-H3sr-C4tr-F5dr-E6tr-E6"
+
+test "a copy of a set play has its own hints and stars, and isn't filed until it's scored on" {
+  tab = whiteboard_at("/{copy_of_first}")
+  expect pictured(tab) == ""
+  tab.click("Close")
+  expect playbook_of(tab) == ["0 of 72 stars"]
+  tab.click("Hint")
+  tab.visit("/?play=1")
+  make_move(tab, "up-left", "up-right")
+  expect awards(tab) == 3
+  tab.visit("/{copy_of_first}")
+  make_move(tab, "up-left", "up-right")
+  expect awards(tab) == 2
+  expect playbook_of(tab) == ["{copy_of_first} Par 1 ★★☆", "3 of 72 stars"]
+}
+
+test "drawn plays don't share hints, and each keeps its place and its best stars" {
+  tab = open_tab("/?play=own-H3sr-E6tr-E6")
+  make_move(tab, "down", "up-right")
+  tab.click("Restart")
+  tab.click("Hint")
+  tab.visit("/{copy_of_first}")
+  make_move(tab, "up-left", "up-right")
+  tab.click("Playbook")
+  expect tab.attribute(css(".tile[aria-current]"), "href") == copy_of_first
+  tab.click(css(".drawn li:last-child a"))
+  make_move(tab, "down", "up-right")
+  expect awards(tab) == 2
+  open_whiteboard(tab)
+  tab.click("Copy this play")
+  tab.click("Play it")
+  expect playbook_of(tab)
+    == ["{copy_of_first} Par 1 ★★★", "?play=own-H3sr-E6tr-E6 Par 1 ★★★", "0 of 72 stars"]
+}
+
+test "two tabs keep each other's plays, and one that's removed loses its stars and its place" {
+  (plain, guarded) = ("?play=own-H3sr-E6tr-E6", "?play=own-H3sr-F5dr-E6tr-E6")
+  (one, other) = (whiteboard_at("/"), whiteboard_at("/"))
+  draw_two_on_none(one)
+  one.click("Play it")
+  draw_two_on_none(other)
+  work_on(other, "F5", ["Defender"])
+  other.click("Play it")
+  make_move(one, "down", "up-right")
+  for tab in [one, other] {
+    tab.reload()
+    expect playbook_of(tab) == ["{guarded} Par 1", "{plain} Par 1 ★★★", "0 of 72 stars"]
+  }
+
+  one.click("Playbook")
+  one.click("Remove the play with rookie shooter on H3, rookie teammate on E6")
+  one.reload()
+  expect playbook_of(one) == ["{guarded} Par 1", "0 of 72 stars"]
+  expect one.address() == "/{plain}"
+  open_whiteboard(one)
+  one.click("Copy this play")
+  one.click("Play it")
+  expect playbook_of(other) == ["{plain} Par 1", "{guarded} Par 1", "0 of 72 stars"]
+}
+
+test "stars and hints that were saved before there was a whiteboard are kept" {
+  tab = open_blank_tab()
+  tab.store(:local, "record", `{"best":{"Friendly Fire":2}}`)
+  tab.store(:local, "hinted", `{"plays":["Look Left, Pass Right"]}`)
+  tab.visit("/{copy_of_first}")
+  make_move(tab, "up-left", "up-right")
+  tab.click("Next play")
+  make_move(tab, "up-left", "up-right")
+  expect playbook_of(tab) == ["{copy_of_first} Par 1 ★★★", "4 of 72 stars"]
+}
+
+test "a filed play that can't be read is left out, and the rest are listed" {
+  tab = open_tab("/")
+  for (name, stars) in [("own-H3sr-E6tr-E6", 2), ("own-H3sr-E6tv-E6", 9), ("own-H3", 1)] {
+    tab.store_file("drawn/{name}", "\{\"number\":1,\"par\":1,\"stars\":{stars}}".bytes)
+  }
+
+  tab.reload()
+  expect playbook_of(tab) == ["?play=own-H3sr-E6tr-E6 Par 1 ★★☆", "0 of 72 stars"]
+}
+
+test "a drawn play can be played when nothing can be saved" {
+  tab = whiteboard_at("/?play=1")
+  tab.set_storage_full(true)
+  tab.click("Copy this play")
+  tab.click("Play it")
+  make_move(tab, "up-left", "up-right")
+  expect playbook_of(tab) == ["{copy_of_first} Par 1 ★★★", "0 of 72 stars"]
+}

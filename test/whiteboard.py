@@ -76,7 +76,7 @@ def draw_on_a_french_keyboard(tab):
     for place, typed in [("Digit2", "é"), ("Digit6", "-"), ("Digit7", "è")]:
         tab.press(place, typed)
     chosen = tab.run("document.activeElement.ariaLabel")
-    assert chosen == "veteran teammate on E4, with the ball", chosen
+    assert chosen == "veteran teammate on E4 with the ball", chosen
 
 
 def judge_the_heaviest_drawings(tab):

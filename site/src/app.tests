@@ -107,3 +107,11 @@ test "a pass to nobody goes out, and nobody is blamed" {
   expect play_by_play(tab) == ["Look ↘ Pass ↓ Out of bounds"]
   expect coach(tab) == "Nobody was on that line."
 }
+
+test "How to play explains the whiteboard" {
+  tab = open_tab("/")
+  tab.click("How to play")
+  for words in ["Draw up a play", "Play it", "Copy link", "The arrow keys choose a square"] {
+    expect tab.has_text(css("dialog"), words)
+  }
+}

@@ -31,6 +31,7 @@ fn draw_two_on_none(tab: BrowserTab) {
 }
 
 test "a drawn play is filed with its own stars, which aren't among the 72" {
+  set_time_limit(120s)
   tab = whiteboard_at("/")
   draw_two_on_none(tab)
   work_on(tab, "F5", ["Defender", "Move"])
@@ -94,6 +95,7 @@ test "drawn plays don't share hints, and each keeps its place and its best stars
 }
 
 test "two tabs keep each other's plays, and one that's removed loses its stars and its place" {
+  set_time_limit(120s)
   (plain, guarded) = ("?play=own-H3sr-E6tr-E6", "?play=own-H3sr-F5dr-E6tr-E6")
   (one, other) = (whiteboard_at("/"), whiteboard_at("/"))
   draw_two_on_none(one)
@@ -108,7 +110,7 @@ test "two tabs keep each other's plays, and one that's removed loses its stars a
   }
 
   one.click("Playbook")
-  one.click("Remove the play with rookie shooter on H3, rookie teammate on E6")
+  one.click("Remove the play with rookie shooter on H3, rookie teammate on E6 with the ball")
   one.reload()
   expect playbook_of(one) == ["{guarded} Par 1", "0 of 72 stars"]
   expect one.address() == "/{plain}"

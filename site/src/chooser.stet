@@ -3,6 +3,7 @@ import icons { Icon }
 import widgets/dialog
 import ./cabinet
 import ./choice { Choice }
+import ./court { Square }
 import ./filing { Card }
 import ./game
 import ./link
@@ -57,7 +58,7 @@ view Tile(entry: Entry, number: Int, ...a) {
   live choice = Choice.set_play(number)
 
   <a class="tile" href={@choice.address()} aria-current={if game.chosen == @choice { "page" }} ...>
-    <Thumbnail players={entry.play.start.players}/>
+    <Thumbnail players={entry.play.start.players} ball={entry.play.start.ball()}/>
     <span>"{number}. {entry.name}"</span>
     <StarBadge stars={game.best.stars(entry.name)}/>
   </a>
@@ -82,26 +83,41 @@ view DrawnTile(name: Str, card: Card, ...a) {
 
   sketch = @drawing else return
   // These plays all have one name, so a screen reader tells them apart by their players.
-  lineup = sketch.players.map(words.describe).join(", ")
+  lineup = sketch.players.map(player => words.describe_drawn(player, sketch.ball)).join(", ")
   <li>
-    <a class="tile" href="?play={name}" aria-current={if game.chosen.saved_name() == name { "page" }} ...>
-      <Thumbnail players={sketch.players}/>
+    <a
+      class="tile"
+      href="?play={name}"
+      aria-current={if game.chosen.saved_name() == name { "page" }}
+      ...
+    >
+      <Thumbnail players={sketch.players} ball={sketch.ball}/>
       <span>"Par {card.par}"</span>
       <StarBadge stars={card.stars}/>
       <span class="sr-only">{lineup}</span>
     </a>
-    <button class="ghost icon" aria-label="Remove the play with {lineup}" on.click={cabinet.remove(name)}>
+    <button
+      class="ghost icon"
+      aria-label="Remove the play with {lineup}"
+      on.click={cabinet.remove(name)}
+    >
       <Icon name={icons.trash_2}/>
     </button>
   </li>
 }
 
-view Thumbnail(players: [Player]) {
+view Thumbnail(players: [Player], ball: Square?) {
   <svg viewBox="-20 -20 940 740" aria-hidden="true">
     <path d="M 300 -20 V 300 H 600 V -20 M 100 -20 V 150 a 350 350 0 0 0 700 0 V -20"/>
     for who, player in players key who {
       at = center_of(player.square)
       <circle class={player.role.name} cx={at.x} cy={at.y} r="42"/>
+    }
+    if ball is some(square) {
+      <g class="holder" transform="translate({center_of(square).text()})">
+        <circle r="52"/>
+        <circle cx="-34" cy="32" r="30"/>
+      </g>
     }
   </svg>
 }

@@ -6,6 +6,8 @@ import ./position { Habit, Role }
 import ./whiteboard { Tool }
 import ./words
 
+pub const guide = "The arrow keys choose a square, and 1 to 9 press the nine tools. Enter picks a player up and puts him down. Backspace undoes."
+
 // These go across the tray, a row at a time.
 pub table key_for(tool: Tool) -> Keys {
   :role(:shooter)    => "1"

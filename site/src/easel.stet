@@ -38,7 +38,7 @@ pub view Easel(on.close) {
       <Sketch/>
       <Advice/>
       <Tray/>
-      <p class="key-guide">"The arrows choose a square, and the digits work the tray. Enter picks a player up and puts him down. Backspace undoes."</p>
+      <p class="key-guide">{drawing_keys.guide}</p>
     </div>
   </dialog.Dialog>
 }

@@ -2,6 +2,7 @@
 import icons { Icon }
 import widgets/dialog
 import widgets/shortcuts
+import ./drawing_keys
 import ./keys
 import ./picture/figure { Portrait }
 import ./position { Habit, Player, Role }
@@ -66,5 +67,19 @@ pub view Help(on.close) {
       "The letters here and on the pads name places on a QWERTY keyboard. On any other, press the key that's in the same place, whatever it types."
     </p>
     <shortcuts.Sheet commands={keys.tools}/>
+    <h3>"The whiteboard"</h3>
+    <p>
+      "To make a play of your own, open the Playbook and press "
+      <strong>"Draw up a play"</strong>
+      ". Choose a square, and pick a role to put a player there. Choose a player to change his role or his habit, give him the ball or remove him. To move him, drag him, or press Move and choose where he goes. It's five a side at most, with one shooter."
+    </p>
+    <p>
+      "After each change, the whiteboard says whether there's a way to score, but never what it is. Once there is, "
+      <strong>"Play it"</strong>
+      " opens your play and files it in the Playbook, and "
+      <strong>"Copy link"</strong>
+      " gives you its address to send to a friend. A drawn play earns its own stars."
+    </p>
+    <p>{drawing_keys.guide}</p>
   </dialog.Dialog>
 }

@@ -97,7 +97,7 @@ view Cell(square: Square, ...button) {
   live player = whiteboard.drawing.player_at(square)
   live is_chosen = whiteboard.chosen == square
   live label = if @player is some(player) {
-    "{words.describe(player)}{if whiteboard.drawing.ball == square { ", with the ball" } else { "" }}"
+    words.describe_drawn(player, whiteboard.drawing.ball)
   } else {
     "{@name}, empty"
   }

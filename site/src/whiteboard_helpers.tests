@@ -41,7 +41,7 @@ pub fn pictured(tab: BrowserTab) -> Text {
 
   if tab.count(css(".sketch .ball")) > 0 {
     square = square_under(tab, css(".sketch .ball"))
-    expect tab.name_of(button_on(square)).ends_with(", with the ball")
+    expect tab.name_of(button_on(square)).ends_with(" with the ball")
     parts.push(square)
   }
 

@@ -12,6 +12,10 @@ pub fn describe(player: Player) -> Text {
   "{player.habit.name} {player.role.name} on {square_name(player.square)}"
 }
 
+pub fn describe_drawn(player: Player, ball: Square?) -> Text {
+  if ball == player.square { "{describe(player)} with the ball" } else { describe(player) }
+}
+
 // A line of the play-by-play.
 pub fn outcome(pass: Pass) -> Text {
   taker = pass.stepped.players[pass.taker else return "Out of bounds"]

@@ -19,6 +19,8 @@
 .tile .teammate { fill: #5b94ff }
 .tile .shooter { fill: var(--look) }
 .tile .defender { fill: #ff5468 }
+.holder circle { fill: none; stroke: var(--chalk); stroke-width: 14 }
+.holder circle + circle { fill: #f57c1f; stroke: var(--night); stroke-width: 8 }
 .total { margin: 0 0.75rem 0 auto; color: var(--dim); font-weight: 600 }
 .stars { position: absolute; top: -0.3rem; right: -0.2rem; padding: 0 0.35rem; border-radius: 1rem; color: var(--ink); background: var(--look) }
 .drawn { outline: none }

@@ -13,6 +13,7 @@
   --night: #0e1122;
   --panel: #1a1e36;
   --edge: #30365a;
+  --apron: #1d2a63;
   --ink: #191423;
   --chalk: #fff8ea;
   --dim: #a9afd0;

@@ -1,7 +1,7 @@
 #!/usr/bin/env python3
 """Checks in Chromium what a page test of the whiteboard can't.
 
-That's a site in a folder, a clipboard that refuses, other keyboards, and the built page's speed.
+That's a site in a folder, a clipboard that refuses, other keyboards, scroll bars and speed.
 """
 import os, time
 from support.chromium import open_tab
@@ -79,6 +79,14 @@ def draw_on_a_french_keyboard(tab):
     assert chosen == "veteran teammate on E4 with the ball", chosen
 
 
+def fit_a_small_window_that_has_scroll_bars(tab):
+    tab.send("Emulation.setDeviceMetricsOverride",
+             width=375, height=553, deviceScaleFactor=1, mobile=False)
+    open_whiteboard(tab, "?play=24")
+    box = tab.run("document.querySelector('.easel').getBoundingClientRect().toJSON()")
+    assert box["right"] <= tab.run("document.documentElement.clientWidth") and box["bottom"] <= 553
+
+
 def judge_the_heaviest_drawings(tab):
     for link, verdict in HEAVIEST.items():
         open_whiteboard(tab, f"?play={link}")
@@ -92,4 +100,5 @@ with open_tab() as tab:
     copy_the_whole_address_or_show_it(tab)
     leave_the_game_alone_when_nothing_has_the_focus(tab)
     draw_on_a_french_keyboard(tab)
+    fit_a_small_window_that_has_scroll_bars(tab)
     judge_the_heaviest_drawings(tab)

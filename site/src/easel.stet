@@ -101,11 +101,9 @@ fn explain(notice: Notice) -> Str {
 }
 
 fn prompt() -> Text {
-  
-  player = whiteboard.player
-    else return "Pick a role for {words.square_name(whiteboard.chosen)}, or choose another square."
-
-  "Change the {words.describe(player)}, or drag him."
+  square = words.square_name(whiteboard.chosen)
+  if whiteboard.player is none { return "Choose a square, or pick a role for {square}." }
+  "Change the player on {square}, or drag him."
 }
 
 // Each role and habit shows what the chosen player would look like with it.

@@ -2,6 +2,7 @@
 import test_tabs { BrowserTab, becomes_true, css, open_blank_tab, open_tab, wait }
 import ./page_helpers { apology }
 import ./playbook
+import ./whiteboard_helpers { button_on, copied_query, verdict, whiteboard_at }
 
 with test_tabs
 
@@ -136,4 +137,45 @@ test "in any window, a broken link's message is in sight, and nothing moves when
   before = tab.bounding_boxes(css("#court, .pads"))
   tab.press("w")
   expect apology(tab) == "" and tab.bounding_boxes(css("#court, .pads")) == before
+}
+
+test "on a phone, a play can be drawn and sent by taps, with the whole whiteboard in sight" {
+  set_time_limit(120s)
+  tab = open_blank_tab()
+  tab.add_touch_screen()
+  tab.resize(375, 553)
+  tab.visit("/")
+  steps: List<(List<Text>, Text)> = [
+    (["Playbook", "Draw up a play"], "Add a shooter."),
+    ([button_on("H3"), "Shooter"], "Give someone the ball."),
+    (["Give ball"], "The shooter is already open with the ball."),
+    ([button_on("E6"), "Teammate", "Give ball"], "Par 1, with 3 ways to make it."),
+    ([button_on("F5"), "Defender", "Copy link"], "Par 1, with 4 ways to make it."),
+  ]
+  for (taps, said) in steps {
+    for target in taps { tab.tap(target) }
+    expect verdict(tab) == said and is_in_sight(tab, css(".easel"), 553)
+    expect not tab.overflows_horizontally(css("html, dialog"))
+  }
+
+  expect copied_query(tab) == "play=own-H3sr-F5dr-E6tr-E6"
+  for box in tab.bounding_boxes(css("dialog button")) { expect min(box.width, box.height) >= 32.0 }
+}
+
+test "in any window, the whiteboard's court and verdict are in sight, and each square is where it's drawn" {
+  set_time_limit(120s)
+  tab = whiteboard_at("/")
+  for target in [button_on("I1"), "Shooter", "Give ball"] { tab.click(target) }
+  for width in widths {
+    for height in heights {
+      tab.resize(width, height)
+      expect is_in_sight(tab, css(".sketch"), height) and is_in_sight(tab, css(".verdict"), height)
+      expect not tab.overflows_horizontally(css("html, dialog, dialog header, .tray button"))
+      (floor, squares) =
+        (tab.bounding_box(css(".sketch rect[fill]")), tab.bounding_box(css(".squares")))
+      expect (floor.x - squares.x).abs() < 1.5 and (floor.width - squares.width).abs() < 1.5
+      expect (floor.y - squares.y).abs() < 1.5 and (floor.height - squares.height).abs() < 1.5
+      expect tab.bounding_box(css(".sketch")).width >= min(400.0, 0.6 * F64(min(width, height)))
+    }
+  }
 }

@@ -7,7 +7,7 @@
 .shirt-1 .shirt { fill: #6f9bff }
 .shirt-2 .shirt { fill: var(--look) }
 .shirt-3 .shirt { fill: #d9dcf0 }
-.apron { fill: #1d2a63 }
+.apron { fill: var(--apron) }
 .wood { fill: #f0cb96 }
 .dark-wood { fill: #e4b678 }
 .seam { fill: none; stroke: #a8743426 }

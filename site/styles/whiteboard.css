@@ -3,12 +3,15 @@
   --margin: 1rem;
   --padding: 1rem;
   --court-height: calc(100svh - 2 * (var(--margin) + var(--padding)) - 2px);
-  --tray-width: min(21rem, 48vw);
+  --tray-width: min(21rem, 38vw);
   width: calc(min(var(--court-height) * 960 / 850, 54rem) + var(--tray-width) + 3 * var(--padding));
   max-width: calc(100vw - 2 * var(--margin));
   max-height: calc(100svh - 2 * var(--margin));
   padding: var(--padding);
 }
+
+/* The page behind it stays where it was, and has no scroll bar to lie over the court. */
+:root:has(.whiteboard) { overflow: hidden }
 
 .easel {
   display: grid;
@@ -90,28 +93,42 @@
   .app .squares button:hover { background: #ffffff50 }
 }
 
-/* On a narrow or a short screen, it fills the window. The crowd is cut off, and the tray is flat. */
+/* On a narrow or a short screen, it fills the window, and the picture stops at the rim. */
 @media (max-width: 50rem), (max-height: 36rem) {
-  .app .whiteboard { --margin: 0px; --padding: 0.5rem; width: 100vw; height: 100dvh; max-height: none; border: 0; border-radius: 0 }
-  .easel { grid-template-columns: minmax(0, calc(var(--court-height) * 960 / 760)) var(--tray-width); justify-content: center; gap: 0.3rem var(--padding) }
-  .app .easel h2 { font-size: 1.3rem }
-  .app .easel > header { flex-wrap: nowrap }
+  .app .whiteboard { --margin: 0px; --padding: 0.5rem; --tray-width: var(--side-width); width: 100vw; height: 100dvh; max-height: none; border: 0; border-radius: 0 }
+  .easel { grid-template-columns: minmax(0, calc(var(--court-height) * 960 / 780)) var(--tray-width); justify-content: center; gap: 0.25rem var(--padding) }
+  .app .easel > header { container-type: inline-size; flex-wrap: nowrap }
+  .app .easel h2 { min-width: 0; overflow: hidden; font-size: 1.3rem; text-overflow: ellipsis }
   .edits { order: 0; flex: 1 0 auto; justify-content: end; gap: 0.25rem }
   .edits button { flex: none; min-height: 2.25rem; font-size: 0.8rem }
-  .edits svg, .outcome svg, .tray kbd, .key-guide { display: none }
-  .sketch > svg { aspect-ratio: 960 / 760 }
-  .outcome { grid-template-columns: 1fr auto auto; gap: 0.3rem }
+  .edits svg, .outcome svg, .tray kbd, .key-guide, .sketch :is(.tier, .backboard) { display: none }
+  .sketch > svg { aspect-ratio: 960 / 780 }
+  .sketch .stands { fill: var(--apron) }
+  .outcome { grid-template-columns: 1fr auto auto; gap: 0.25rem }
   .outcome button { height: auto; padding-inline: 0.5rem; font-size: 0.85rem }
   .verdict { grid-column: auto; min-height: 2.75rem; padding: 0.1rem 0.25rem; font-size: 0.85rem }
   .advice { min-height: 1.35em; font-size: 0.82rem }
-  .tray, .tray > div { gap: 0.3rem }
-  .tray button { flex-flow: row wrap; gap: 0 0.3rem; min-height: 2.5rem; padding: 0.1rem; font-size: 0.8rem }
+  .tray { container-type: inline-size }
+  .tray, .tray > div { gap: 0.25rem }
+  .tray button { flex-direction: row; gap: 0 0.3rem; min-height: 2.5rem; padding: 0.1rem; font-size: 0.8rem }
   .tray button > svg { width: 1.2rem; height: 1.2rem }
   .tray button > .portrait { width: 1.9rem; height: 1.9rem; padding: 1px; border-radius: 6px }
+
+  @container (max-width: 22rem) {
+    .app .easel h2 { position: absolute; opacity: 0; pointer-events: none }
+    .edits button { flex: auto }
+    .tray button { flex-direction: column; padding-top: 0.2rem }
+  }
 }
 
-/* It's in one column when the game is. */
+/* It's in one column when the game is. The court leaves room for the tray if it can, and always for
+   the verdict. */
 @media (max-width: 34rem), (max-width: 50rem) and (max-aspect-ratio: 5 / 4) {
   .easel { grid-template: none / minmax(0, 40rem) }
-  .sketch { position: relative; grid-area: auto; justify-self: center; width: min(100%, (100svh - 6.5rem) * 960 / 760) }
+  .sketch { position: relative; grid-area: auto; justify-self: center; width: min(100%, max(22.5rem, (100svh - 16.25rem) * 960 / 780), (100svh - 6.5rem) * 960 / 780) }
+
+  @media (max-aspect-ratio: 10 / 17) and (min-height: 40rem), (min-height: 54rem) {
+    .easel, .tray, .tray > div { gap: 0.5rem }
+    .tray button { flex-direction: column; padding-block: 0.25rem }
+  }
 }

@@ -40,6 +40,9 @@ pub fn Drawing.new() -> Drawing { Drawing { players: [], ball: none } }
 // This is none if it would break one of the rules above.
 pub fn Drawing.of(players: [Player], ball: Square?) -> Drawing? {
   claim if result is some(made) { made.players == players and made.ball == ball }
+  claim every drawing: Drawing {
+    if drawing.players == players and drawing.ball == ball { result == drawing }
+  }
 
   if not is_in_order(players) or players.count(is_shooter) > 1 { return none }
   if players.count(is_ours) > side_limit or players.count(is_theirs) > side_limit { return none }
@@ -51,6 +54,10 @@ pub fn Drawing.of(players: [Player], ball: Square?) -> Drawing? {
 }
 
 pub fn Drawing.copy_of(position: Position) -> Drawing? {
+  claim if result is some(made) {
+    is_permutation(made.players, position.players) and made.ball == position.ball()
+  }
+
   players = position.players.sorted_by(player => (player.square.row, player.square.column))
   Drawing.of(players, position.ball())
 }
@@ -59,7 +66,13 @@ fn Drawing.index_at(self, square: Square) -> Size? {
   @players.find_where(player => player.square == square)
 }
 
-pub fn Drawing.player_at(self, square: Square) -> Player? { @players[try @index_at(square)] }
+pub fn Drawing.player_at(self, square: Square) -> Player? {
+  claim every player: Player {
+    (result == player) == (@players.has(player) and player.square == square)
+  }
+
+  @players[try @index_at(square)]
+}
 
 // Where the play would start from, or none if nobody has the ball.
 pub fn Drawing.position(self) -> Position? {

@@ -17,7 +17,12 @@ pub view Easel(on.close) {
   // It's worked out here, so that a drawing costs nothing while the whiteboard is closed.
   live verdict = judge(whiteboard.drawing)
 
-  <dialog.Dialog class="whiteboard" aria-label="Whiteboard" on.keydown={drawing_keys.press(event)} on.close={on.close()}>
+  <dialog.Dialog
+    class="whiteboard"
+    aria-label="Whiteboard"
+    on.keydown={drawing_keys.press(event)}
+    on.close={on.close()}
+  >
     <div class="easel">
       <header>
         <h2>"Whiteboard"</h2>
@@ -78,7 +83,13 @@ view Advice() {
       }
     </span>
     if whiteboard.notice is some(:not_copied(address)) {
-      <textarea readonly autofocus aria-label="Link" value={address} on.mount={select_all(element)}></textarea>
+      <textarea
+        readonly
+        autofocus
+        aria-label="Link"
+        value={address}
+        on.mount={select_all(element)}
+      ></textarea>
     } else if whiteboard.notice is none and whiteboard.lifted is none {
       {prompt()}
     }
@@ -139,7 +150,11 @@ view Tray() {
       >
         <svg viewBox="-19 -19 38 38" aria-hidden="true"><Ball at={Point {}} scale={1.0}/></svg>
       </ToolButton>
-      <ToolButton tool={:move} aria-pressed={whiteboard.lifted is not none} class.unavailable={@role is none and whiteboard.lifted is none}>
+      <ToolButton
+        tool={:move}
+        aria-pressed={whiteboard.lifted is not none}
+        class.unavailable={@role is none and whiteboard.lifted is none}
+      >
         <Icon name={icons.move}/>
       </ToolButton>
       <ToolButton tool={:remove} class.unavailable={@role is none}>
@@ -153,7 +168,12 @@ view Tray() {
 view ToolButton(tool: Tool, children: view(), ...button) {
   live shortcut = drawing_keys.key_for(tool)
 
-  <button aria-label={label(tool)} aria-keyshortcuts={@shortcut} on.click={drawing_keys.apply(tool)} ...>
+  <button
+    aria-label={label(tool)}
+    aria-keyshortcuts={@shortcut}
+    on.click={drawing_keys.apply(tool)}
+    ...
+  >
     children()
     <span>{label(tool)}</span>
     <kbd>{@shortcut}</kbd>
@@ -168,6 +188,6 @@ table label(tool: Tool) -> Str {
   :habit(:sophomore) => "Sophomore"
   :habit(:veteran)   => "Veteran"
   :ball              => "Give ball"
-  :move => "Move"
+  :move              => "Move"
   :remove            => "Remove"
 }

@@ -14,15 +14,19 @@ pub fn card_for(cards: Map<Text, Card>, link: Str, par: Int, stars: Stars) -> Ca
   claim result.par == par
 
   // One that's filed already keeps its place, and its best stars.
-  claim if cards.get(link) is some(was) { result.number == was.number and result.stars == max(stars, was.stars) }
+  claim if cards.get(link) is some(was) {
+    result.number == was.number and result.stars == max(stars, was.stars)
+  }
 
   // A new one goes ahead of all the rest.
-  claim if not cards.has(link) { result.stars == stars and every _, other in cards { result.number > other.number } }
+  claim if not cards.has(link) {
+    result.stars == stars and every _, other in cards { result.number > other.number }
+  }
 
   if cards.get(link) is some(was) { return Card { ..was, par, stars: max(stars, was.stars) } }
   var newest = 0
   for _, other in cards { newest = max(newest, other.number) }
-  Card { number: newest + 1, par, stars }
+  Card { number: newest.checked_add(1) else panic("the numbers start at 1"), par, stars }
 }
 
 // Two tabs that file at the same moment may pick the same number. The link then settles the order,
@@ -31,5 +35,7 @@ pub fn newest_first(cards: Map<Text, Card>) -> List<(Text, Card)> {
   claim is_permutation(result, cards.map((link, card) => (link, card)))
   claim every i in 1..result.size { result[i - 1].1.number >= result[i].1.number }
 
-  cards.map((link, card) => (link, card)).sorted_by(((link, card)) => (-i128(card.number), link[..]))
+  cards
+    .map((link, card) => (link, card))
+    .sorted_by(((link, card)) => (-i128(card.number), link[..]))
 }

@@ -49,7 +49,8 @@ const commands: List<Command<Action>> = tools
   + Direction.all.map(direction => aiming(:look(direction)))
   + Direction.all.map(direction => aiming(:throw(direction)))
 
-// What a QWERTY keyboard types at this place, if that's a letter or a digit, or is on a pad. Otherwise it's "".
+// What a QWERTY keyboard types at this place, if that's a letter or a digit, or is on a pad.
+// Otherwise it's "".
 fn qwerty_key(place: Str, is_shifted: Bool) -> Text {
   match place {
     "Comma" => if is_shifted { "<" } else { "," }

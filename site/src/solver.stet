@@ -66,9 +66,7 @@ pub fn solutions(position: Position, passes: Size) -> List<List<Move>> {
     result.has(moves) == (moves.size == passes and wins(position, moves))
   }
 
-  claim every later in 0..result.size {
-    every earlier in 0..later { result[earlier] != result[later] }
-  }
+  claim has_no_repeats(result)
 
   var found = List<List<Move>>()
   if position.is_won() or passes == 0 {
@@ -76,15 +74,49 @@ pub fn solutions(position: Position, passes: Size) -> List<List<Move>> {
     return found
   }
 
-  for look in Direction.all {
+  for i, look in Direction.all {
+    invariant are_found(found, position, passes, 8 * i)
+
     stepped = position.after_glance(look)
-    for throw in Direction.all {
+    for j, throw in Direction.all {
+      invariant are_found(found, position, passes, 8 * i + j)
+
       move = Move.of(look, throw) else continue
       taker = stepped.first_on_line(throw) else continue
       next = stepped.caught_by(taker) else continue
-      for rest in solutions(next, passes - 1) { found.push([move] + rest) }
+      add_after(edit found, move, solutions(next, passes - 1))
     }
   }
 
   found
+}
+
+fn add_after(edit found: List<List<Move>>, first: Move, rests: [List<Move>]) {
+  proved require has_no_repeats(found) and has_no_repeats(rests)
+  proved require every moves in found { moves.size > 0 and moves[0] != first }
+  claim has_no_repeats(found)
+  claim every moves: List<Move> {
+    found.has(moves)
+      == ((old found).has(moves)
+        or (moves.size > 0 and moves[0] == first and rests.has(moves[1..])))
+  }
+
+  found.append(rests.map(rest => [first] + rest))
+}
+
+spec fn has_no_repeats(ways: [List<Move>]) -> Bool {
+  every later in 0..ways.size {
+    every earlier in 0..later { ways[earlier] != ways[later] }
+  }
+}
+
+// These are just the solutions that begin with one of the first `tried` moves.
+spec fn are_found(found: [List<Move>], position: Position, passes: Int, tried: Int) -> Bool {
+  has_no_repeats(found) and every moves: List<Move> {
+    found.has(moves)
+      == (moves.size >= 1
+        and moves.size == passes
+        and 8 * Int(moves[0].look) + Int(moves[0].throw) < tried
+        and wins(position, moves))
+  }
 }

@@ -1,7 +1,7 @@
 // Whether a drawing is a play, and how hard it is.
 import ./drawing { Drawing, is_shooter }
 import ./play { Play }
-import ./solver { can_win, solutions }
+import ./solver { can_win, solutions, wins }
 
 must only panic explicitly
 
@@ -46,7 +46,11 @@ pub fn judge(drawing: Drawing) -> Verdict {
 
   if not drawing.players.any(is_shooter) { return :no_shooter }
   start = drawing.position() else return :no_ball
-  if start.is_won() { return :already_open }
+  if start.is_won() {
+    prove wins(start, [])
+    return :already_open
+  }
+
   drawn = DrawnPlay.of(drawing) else return :no_way
   :playable(drawn, solutions(drawn.play.start, drawn.play.par()).size)
 }

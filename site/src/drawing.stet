@@ -106,8 +106,15 @@ pub fn Drawing.set_role(edit self, square: Square, role: Role) {
 
   player = Player { role, habit: @player_at(square)?.habit else :rookie, square }
   others = without(@players, square).map(it => beside(it, role))
+
+  // Making way for him adds nobody to either side, and leaves no other shooter if he's to be that.
+  prove others.count(is_ours) == @players.count(it => it.square != square and is_ours(it))
+  prove others.count(is_theirs) == @players.count(it => it.square != square and is_theirs(it))
+  prove others.count(is_ours) <= 5 and others.count(is_theirs) <= 5
+  prove others.count(is_shooter) <= if role == :shooter { 0 } else { 1 }
   side_size = if role == :defender { others.count(is_theirs) } else { others.count(is_ours) }
   if side_size >= side_limit { fail Refusal.side_is_full }
+
   if role == :defender and @ball == square { @ball = none }
   @players = with_added(others, player)
 }
@@ -183,6 +190,16 @@ fn without(players: [Player], square: Square) -> List<Player> {
 }
 
 fn with_added(take players: List<Player>, player: Player) -> List<Player> {
+  proved require is_in_order(players) and every other in players { other.square != player.square }
+  claim is_in_order(result)
+  claim every other: Player {
+    result.has(other) == (other == player or (old players).has(other))
+  }
+
+  claim result.count(is_ours) == (old players).count(is_ours) + Int(is_ours(player))
+  claim result.count(is_theirs) == (old players).count(is_theirs) + Int(is_theirs(player))
+  claim result.count(is_shooter) == (old players).count(is_shooter) + Int(is_shooter(player))
+
   later = players.find_where(it => player.square.comes_before(it.square))
   players.insert(later else players.size, player)
   players

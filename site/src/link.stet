@@ -50,13 +50,7 @@ pub fn parse(text: Str) -> Drawing? {
 
   if not text.starts_with("own-") or text.size % 5 != 1 { return none }
   var players = List<Player>()
-  for i in 0..(text.size - 6) / 5 {
-    invariant every drawing: Drawing {
-      if spells(text, drawing) { players == drawing.players[..i] }
-    }
-
-    players.push(try player_at(text, 4 + 5 * i))
-  }
+  for i in 0..(text.size - 6) / 5 { players.push(try player_at(text, 4 + 5 * i)) }
 
   Drawing.of(players, try square_at(text, text.size - 2))
 }

@@ -75,8 +75,6 @@ pub fn solutions(position: Position, passes: Size) -> List<List<Move>> {
   }
 
   for i, look in Direction.all {
-    invariant are_found(found, position, passes, 8 * i)
-
     stepped = position.after_glance(look)
     for j, throw in Direction.all {
       invariant are_found(found, position, passes, 8 * i + j)

@@ -1,7 +1,8 @@
 #!/usr/bin/env python3
 """Checks in Chromium what a page test of the whiteboard can't.
 
-That's a site in a folder, a clipboard that refuses, other keyboards, scroll bars and speed.
+That's a site in a folder, a clipboard that refuses, other keyboards, announcing, scroll bars and
+speed.
 """
 import os, time
 from support.chromium import open_tab
@@ -79,6 +80,18 @@ def draw_on_a_french_keyboard(tab):
     assert chosen == "veteran teammate on E4 with the ball", chosen
 
 
+def say_the_same_verdict_again(tab):
+    """A screen reader speaks when something is added to a status."""
+    open_whiteboard(tab, "?play=1")
+    press(tab, "Clear")
+    tab.run("""window.added = []
+      new MutationObserver(changes => added.push(...changes.flatMap(it => [...it.addedNodes])))
+        .observe(document.querySelector(".verdict"), { childList: true })""")
+    for label in ["Defender", "Defender", "Veteran"]:
+        press(tab, label)
+    assert tab.run("added.map(it => it.textContent)") == ["Add a shooter."] * 2
+
+
 def fit_a_small_window_that_has_scroll_bars(tab):
     tab.send("Emulation.setDeviceMetricsOverride",
              width=375, height=553, deviceScaleFactor=1, mobile=False)
@@ -100,5 +113,6 @@ with open_tab() as tab:
     copy_the_whole_address_or_show_it(tab)
     leave_the_game_alone_when_nothing_has_the_focus(tab)
     draw_on_a_french_keyboard(tab)
+    say_the_same_verdict_again(tab)
     fit_a_small_window_that_has_scroll_bars(tab)
     judge_the_heaviest_drawings(tab)

@@ -1,7 +1,7 @@
 import test_tabs { BrowserTab, css, open_blank_tab, open_tab, wait }
 import ./page_helpers { make_move }
 import ./whiteboard_helpers {
-  button_on, open_whiteboard, pictured, verdict, whiteboard_at, work_on,
+  button_on, open_whiteboard, pictured, verdict_on, whiteboard_at, work_on,
 }
 
 with test_tabs
@@ -36,14 +36,15 @@ test "a drawn play is filed with its own stars, which aren't among the 72" {
   draw_two_on_none(tab)
   work_on(tab, "F5", ["Defender", "Move"])
   tab.click(button_on("H4"))
-  expect verdict(tab) == "There's no way to score in four passes." and tab.is_disabled("Play it")
+  expect verdict_on(tab) == "There's no way to score in four passes." and tab.is_disabled("Play it")
   work_on(tab, "H3", ["Give ball"])
-  expect verdict(tab) == "There's no way to score in four passes."
+  expect verdict_on(tab) == "There's no way to score in four passes."
   work_on(tab, "H4", ["Sophomore"])
-  expect verdict(tab) == "Par 4, with 12 ways to make it."
+  expect verdict_on(tab) == "Par 4, with 12 ways to make it."
   tab.reload()
   open_whiteboard(tab)
-  expect pictured(tab) == "H3sr H4ds E6tr H3" and verdict(tab) == "Par 4, with 12 ways to make it."
+  expect pictured(tab) == "H3sr H4ds E6tr H3"
+    and verdict_on(tab) == "Par 4, with 12 ways to make it."
   tab.click("Play it")
   expect tab.address() == "/?play=own-H3sr-H4ds-E6tr-H3"
   expect tab.texts(css(".eyebrow")) == ["Drawn play · Par 4"]

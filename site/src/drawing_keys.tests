@@ -1,7 +1,7 @@
 import test_tabs { BrowserTab, css, open_tab }
 import ./page_helpers { clock, coach, make_move, play_by_play }
 import ./whiteboard_helpers {
-  button_on, copied_query, notice, open_whiteboard, pictured, press_keys, verdict, whiteboard_at,
+  button_on, copied_query, notice, open_whiteboard, pictured, press_keys, verdict_on, whiteboard_at,
 }
 
 with test_tabs
@@ -79,11 +79,11 @@ test "a play can be drawn and sent by keyboard alone" {
     ("left left left down down down 2 7", "Par 1, with 3 ways to make it."),
   ] {
     press_keys(tab, keys)
-    expect verdict(tab) == said
+    expect verdict_on(tab) == said
   }
 
   press_keys(tab, "right up tab tab tab enter")
-  expect verdict(tab) == "Par 1, with 4 ways to make it."
+  expect verdict_on(tab) == "Par 1, with 4 ways to make it."
   tab_to(tab, "Copy link", "shift+tab")
   tab.press("enter")
   expect copied_query(tab) == "play=own-H3sr-F5dr-E6tr-E6"

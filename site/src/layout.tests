@@ -2,7 +2,7 @@
 import test_tabs { BrowserTab, becomes_true, css, open_blank_tab, open_tab, wait }
 import ./page_helpers { apology }
 import ./playbook
-import ./whiteboard_helpers { button_on, copied_query, verdict, whiteboard_at }
+import ./whiteboard_helpers { button_on, copied_query, verdict_on, whiteboard_at }
 
 with test_tabs
 
@@ -154,7 +154,7 @@ test "on a phone, a play can be drawn and sent by taps, with the whole whiteboar
   ]
   for (taps, said) in steps {
     for target in taps { tab.tap(target) }
-    expect verdict(tab) == said and is_in_sight(tab, css(".easel"), 553)
+    expect verdict_on(tab) == said and is_in_sight(tab, css(".easel"), 553)
     expect not tab.overflows_horizontally(css("html, dialog"))
   }
 

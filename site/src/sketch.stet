@@ -14,11 +14,13 @@ import ./words
 
 pub view Sketch() {
   live drag = dragging.drag<Square>(
-    on.lift: whiteboard.lift(value),
-    on.follow: if square_pointed_at() is some(square) { whiteboard.choose(square) },
-    on.drop: if square_pointed_at() is none {
-      whiteboard.put_back()
-    } else {
+    on.lift: {
+      whiteboard.lift(value)
+      follow()
+    },
+    on.follow: follow(),
+    on.drop: {
+      follow()
       whiteboard.put_down()
     },
     on.cancel: whiteboard.put_back(),
@@ -31,6 +33,12 @@ pub view Sketch() {
       x: (@drag.pointer.x - floor.x) * scale,
       y: (@drag.pointer.y - floor.y) * scale,
     })
+  }
+
+  // Off the court, he's shown back where he came from, which is where a drop would leave him.
+  fn follow() {
+    from = whiteboard.lifted else return
+    whiteboard.choose(square_pointed_at() else from)
   }
 
   fn press(square: Square, event: PointerEvent) {

@@ -1,5 +1,5 @@
 import test_tabs { BrowserTab, css }
-import ./whiteboard_helpers { button_on, notice, pictured, verdict, whiteboard_at, work_on }
+import ./whiteboard_helpers { button_on, notice, pictured, verdict_on, whiteboard_at, work_on }
 
 with test_tabs
 
@@ -14,6 +14,12 @@ fn copy_of_first_play() -> BrowserTab {
 fn move(tab: BrowserTab, way: Str, from: Str, to: Str) {
   match way {
     "mouse" => tab.drag(button_on(from), button_on(to))
+    "flick" => {
+      tab.point_at(button_on(from), 10.0, 10.0)
+      tab.pointer_down()
+      tab.point_at(button_on(to), 10.0, 10.0)
+      tab.pointer_up()
+    }
     "finger" => {
       (start, end) = (tab.bounding_box(button_on(from)), tab.bounding_box(button_on(to)))
       tab.finger_down(button_on(from), 10.0, 10.0)
@@ -27,7 +33,8 @@ fn move(tab: BrowserTab, way: Str, from: Str, to: Str) {
 }
 
 test "a player can be moved to an empty square, with the ball, and not to a taken one" {
-  way = each("mouse", "finger", "clicks", "taps")
+  set_time_limit(120s)
+  way = each("mouse", "flick", "finger", "clicks", "taps")
   tab = copy_of_first_play()
   move(tab, way, "C3", "C4")
   expect pictured(tab) == first_play and notice(tab) == "That square is taken."
@@ -42,22 +49,31 @@ test "a player can be moved to an empty square, with the ball, and not to a take
 
 test "a drag that ends off the court, or is interrupted, changes nothing" {
   tab = copy_of_first_play()
-  if each(true, false) {
-    tab.point_at(button_on("C3"), 20.0, 20.0)
-    tab.pointer_down()
-    tab.point_at(button_on("A3"), 20.0, 20.0)
-    expect tab.count(css(".ghost-figure")) == 1 and pictured(tab) == first_play
-    tab.point_at(button_on("A3"), -65.0, 20.0)
-    tab.pointer_up()
-  } else {
+  way = each("off the court", "escape", "call")
+  if way == "call" {
     tab.finger_down(button_on("C3"), 20.0, 20.0)
     tab.finger_move(button_on("C3"), 200.0, 20.0)
     tab.cancel_touch()
+  } else {
+    tab.point_at(button_on("C3"), 20.0, 20.0)
+    tab.pointer_down()
+    tab.point_at(button_on("A3"), 20.0, 20.0)
+    expect ghost(tab) == "translate(50.0 250.0)" and pictured(tab) == first_play
+    if way == "escape" {
+      tab.press("escape")
+    } else {
+      tab.point_at(button_on("A3"), -65.0, 20.0)
+      expect ghost(tab) == "translate(250.0 250.0)"
+    }
+
+    tab.pointer_up()
   }
 
   expect tab.count(css(".ghost-figure")) == 0 and pictured(tab) == first_play
   expect tab.attribute(button_on("C3"), "aria-selected") == "true"
 }
+
+fn ghost(tab: BrowserTab) -> Text? { tab.attribute(css(".ghost-figure .figure"), "transform") }
 
 test "a move is called off by pressing Move again, or by any change, in this tab or another" {
   tab = copy_of_first_play()

@@ -1,7 +1,10 @@
+import random
 import test_tabs { BrowserTab, css, open_blank_tab, open_tab }
+import ./helpers { square_named }
 import ./page_helpers { clock, make_move }
 import ./whiteboard_helpers {
-  button_on, copied_query, notice, open_whiteboard, pictured, verdict, whiteboard_at, work_on,
+  button_on, copied_query, notice, open_whiteboard, pictured, press_keys, verdict_on, whiteboard_at,
+  work_on,
 }
 
 with test_tabs
@@ -17,18 +20,19 @@ fn expect_no_play(tab: BrowserTab) {
 
 test "the whiteboard starts empty, and only lets a drawing be played or sent once it has a par" {
   tab = whiteboard_at("/")
-  expect pictured(tab) == "" and verdict(tab) == "Add a shooter."
+  expect pictured(tab) == "" and verdict_on(tab) == "Add a shooter."
   expect_no_play(tab)
   work_on(tab, "H3", ["Shooter"])
-  expect pictured(tab) == "H3sr" and verdict(tab) == "Give someone the ball."
+  expect pictured(tab) == "H3sr" and verdict_on(tab) == "Give someone the ball."
   expect_no_play(tab)
   tab.click("Give ball")
-  expect verdict(tab) == "The shooter is already open with the ball."
+  expect verdict_on(tab) == "The shooter is already open with the ball."
   expect_no_play(tab)
   work_on(tab, "E6", ["Teammate", "Give ball"])
-  expect verdict(tab) == "Par 1, with 3 ways to make it."
+  expect verdict_on(tab) == "Par 1, with 3 ways to make it."
   work_on(tab, "F5", ["Defender"])
-  expect pictured(tab) == "H3sr F5dr E6tr E6" and verdict(tab) == "Par 1, with 4 ways to make it."
+  expect pictured(tab) == "H3sr F5dr E6tr E6"
+    and verdict_on(tab) == "Par 1, with 4 ways to make it."
   tab.click("Copy link")
   expect notice(tab) == "Link copied. Send it to a friend."
   expect copied_query(tab) == "play=own-H3sr-F5dr-E6tr-E6"
@@ -67,10 +71,10 @@ test "the drawing is kept through a reload, and is the same in every tab" {
   (one, other) = (whiteboard_at("/"), whiteboard_at("/"))
   work_on(one, "H3", ["Shooter", "Veteran"])
   work_on(other, "E6", ["Teammate", "Give ball"])
-  expect pictured(one) == "H3sv E6tr E6" and verdict(one) == "Par 1, with 3 ways to make it."
+  expect pictured(one) == "H3sv E6tr E6" and verdict_on(one) == "Par 1, with 3 ways to make it."
   one.reload()
   open_whiteboard(one)
-  expect pictured(one) == "H3sv E6tr E6" and verdict(one) == "Par 1, with 3 ways to make it."
+  expect pictured(one) == "H3sv E6tr E6" and verdict_on(one) == "Par 1, with 3 ways to make it."
 }
 
 test "a saved drawing that breaks the rules isn't shown" {
@@ -92,7 +96,7 @@ test "a play can still be drawn when nothing can be saved" {
   tab.set_storage_full(true)
   work_on(tab, "H3", ["Shooter"])
   work_on(tab, "E6", ["Teammate", "Give ball"])
-  expect pictured(tab) == "H3sr E6tr E6" and verdict(tab) == "Par 1, with 3 ways to make it."
+  expect pictured(tab) == "H3sr E6tr E6" and verdict_on(tab) == "Par 1, with 3 ways to make it."
 }
 
 const game_seven = "A1dv B1ts B4tv C4ds H4dv I4tr G6ss H6ds H7ds I7ts B4"
@@ -102,7 +106,7 @@ test "Copy this play gives the play's start, which takes no sixth player" {
   make_move(tab, "down-right", "up")
   open_whiteboard(tab)
   tab.click("Copy this play")
-  expect pictured(tab) == game_seven and verdict(tab) == "Par 4, with 1 way to make it."
+  expect pictured(tab) == game_seven and verdict_on(tab) == "Par 4, with 1 way to make it."
   tab.click("Copy link")
   expect copied_query(tab) == "play=own-A1dv-B1ts-B4tv-C4ds-H4dv-I4tr-G6ss-H6ds-H7ds-I7ts-B4"
   for (square, role) in [("E1", "Teammate"), ("B1", "Defender"), ("E1", "Shooter")] {
@@ -114,25 +118,25 @@ test "Copy this play gives the play's start, which takes no sixth player" {
   tab.click(button_on("B1"))
   expect pictured(tab) == game_seven
   work_on(tab, "G6", ["Veteran"])
-  expect notice(tab) == "" and verdict(tab) == "Par 2, with 4 ways to make it."
+  expect notice(tab) == "" and verdict_on(tab) == "Par 2, with 4 ways to make it."
   tab.click("Clear")
-  expect pictured(tab) == "" and verdict(tab) == "Add a shooter."
+  expect pictured(tab) == "" and verdict_on(tab) == "Add a shooter."
   for _ in 0..2 { tab.click("Undo") }
-  expect pictured(tab) == game_seven and verdict(tab) == "Par 4, with 1 way to make it."
+  expect pictured(tab) == game_seven and verdict_on(tab) == "Par 4, with 1 way to make it."
 }
 
 test "a new shooter makes a teammate of the old, and only one of ours can have the ball" {
   tab = whiteboard_at("/?play=7")
   tab.click("Copy this play")
-  expect verdict(tab) == "Par 1, with 1 way to make it."
+  expect verdict_on(tab) == "Par 1, with 1 way to make it."
   work_on(tab, "G2", ["Veteran"])
-  expect verdict(tab) == "Par 3, with 1 way to make it."
+  expect verdict_on(tab) == "Par 3, with 1 way to make it."
   work_on(tab, "B7", ["Shooter"])
   expect pictured(tab) == "G2dv G3tv B7sv C7dv B7"
   tab.click("Remove")
-  expect verdict(tab) == "Add a shooter."
+  expect verdict_on(tab) == "Add a shooter."
   work_on(tab, "G3", ["Shooter"])
-  expect verdict(tab) == "Give someone the ball."
+  expect verdict_on(tab) == "Give someone the ball."
   work_on(tab, "C7", ["Give ball"])
   expect notice(tab) == "Only one of ours can have the ball." and pictured(tab) == "G2dv G3sv C7dv"
 }
@@ -161,4 +165,42 @@ test "Undo never erases what another tab has drawn" {
   work_on(one, "H3", ["Shooter"])
   work_on(other, "E6", ["Teammate"])
   expect one.is_disabled("Undo") and other.is_enabled("Undo")
+}
+
+test "random clicks and keys never break the whiteboard" {
+  set_time_limit(120s)
+  tab = whiteboard_at("/?play=7")
+  tab.click("Copy this play")
+  tab.run_random_steps(60)
+}
+
+test "through a long run of keys, the verdict is that of the drawing that's showing" {
+  set_time_limit(120s)
+  keys = "left right up down 1 2 3 4 5 6 7 8 9 backspace".words().list()
+  tab = whiteboard_at("/")
+  press_keys(tab, "1 left 3 down left 2 7 right")
+  var rng = random.new(each(1, 2, 3))
+  for _ in 0..40 {
+    tab.press(keys[rng.below(keys.size)])
+    expect verdict_on(tab) == verdict.judge(read_back(pictured(tab))).text()
+  }
+}
+
+fn read_back(picture: Str) -> Drawing {
+  var shown = Drawing()
+  for word in picture.words() {
+    square = square_named(word)
+    if word.size == 2 {
+      shown.give_ball(square)
+      continue
+    }
+
+    shown.set_role(square, Role.all.first_where(it => it.name[0] == word[2]) else panic("a role"))
+    shown.set_habit(
+      square,
+      Habit.all.first_where(it => it.name[0] == word[3]) else panic("a habit"),
+    )
+  }
+
+  shown
 }

@@ -21,7 +21,7 @@ pub fn work_on(tab: BrowserTab, square: Str, tools: [Str]) {
 }
 
 // A screen reader announces a status.
-pub fn verdict(tab: BrowserTab) -> Text { tab.texts(css(".verdict[role=status]")).join("") }
+pub fn verdict_on(tab: BrowserTab) -> Text { tab.texts(css(".verdict[role=status]")).join("") }
 pub fn notice(tab: BrowserTab) -> Text { tab.texts(css(".advice [role=status]")).join("") }
 
 // The players as they're pictured, and then the ball, as in "H3sr E6tr E6". Each is found by where

@@ -4,7 +4,11 @@ A turn-based basketball puzzle. You get a frozen play and four passes. On each m
 
 There are 24 set plays, and pickup games at three levels that are dealt at random. Each play has its own address to share. A set play earns up to three stars, which are kept in the browser: for scoring, for using the fewest passes (par), and for taking no hints.
 
+You can also draw up a play of your own on the whiteboard, which is in the Playbook. It says whether the play can be won and in how many ways, and gives you a link to send.
+
 Click or tap the court once to look, and again to pass. You can also use the two pads, or the keys around S to look and those around K to pass. Backspace undoes, R restarts and H gives a hint. These letters, and those on the pads, name places on a QWERTY keyboard.
+
+On the whiteboard, choose a square and then a tool: a role, a habit, Give ball, Move or Remove. A player can be dragged too. The arrow keys choose a square, and 1 to 9 press the tools. Enter picks a player up and puts him down, and Escape puts him back. Delete removes him, and Backspace undoes.
 
     stet run --watch    # serves it at http://127.0.0.1:8080
     stet test           # needs Node 22.15 or later, and Chromium; --scripts needs Python 3.10 too
@@ -26,7 +30,7 @@ The brief is [SPEC.md](SPEC.md). Where it's silent, these were decided here, or 
 - **A hint** costs its star on your next score on that play, even after a restart, a reload or a visit to another play, or in another tab. It goes on counting while you stay on the play. It doesn't cost the star for good: it's forgotten once you've scored and then reloaded or gone to another play, so you can come back for the third star. If the browser can't save, it counts only in that tab, until a reload.
 - **An unfinished possession isn't saved,** since it's at most four passes long. A reload, or going to another play, starts it over.
 - **A link opens the play that it names, or the page says that it couldn't.** If its `play` isn't empty and names no play, the first unwon play opens, the address changes to match, and a message over the crowd says so. That's in sight without scrolling, is announced to a screen reader, and goes at the first look, hint or change of play. A reload doesn't bring it back. The page doesn't guess at what was meant, or show the link's text. With no `play`, or an empty one, the first unwon play opens with no message.
-- **A key does one thing, and the same thing on every keyboard.** The sixteen aiming keys, Restart and Hint are the keys that sit where their letters do on a QWERTY keyboard, whatever they type. Only a key whose place the browser doesn't give goes by its letter. Backspace undoes wherever it is. A held key counts once, and none acts under a dialog, or with Shift, Ctrl, Alt or Meta.
+- **A key does one thing, and the same thing on every keyboard.** The sixteen aiming keys, Restart and Hint are the keys that sit where their letters do on a QWERTY keyboard, whatever they type. Only a key whose place the browser doesn't give goes by its letter. Backspace undoes wherever it is. A held key counts once, and none acts under a dialog, or with Shift, Ctrl, Alt or Meta. The whiteboard has keys of its own, which act only on the drawing. Its digits go by place too, and only its arrows repeat.
 - **Waking the sound.** While sound is on, the click, tap or key that throws a pass or runs the play back starts the audio, or wakes it. So does turning the sound on. If the browser refuses, the game goes on in silence, and the next such press tries again. Waking it doesn't bring back a sound that was missed or interrupted.
 - **With the sound off, the page makes no sound.** Turning it off, in this tab or another, also stops a sound that has begun.
 
@@ -40,7 +44,7 @@ The brief is [SPEC.md](SPEC.md). Where it's silent, these were decided here, or 
 - **The verdict** is the first of these that applies: there's no shooter, nobody has the ball, the shooter is open with it already, there's no way to score in four passes, or else the par and the number of ways to make it. Those are the ways that take exactly par, and two differ if any look or throw does. Only then can the play be played or its link copied.
 - **A drawn play has one link,** such as `?play=own-H3sr-F5dr-E6tr-E6`. It lists each player's square, role and habit, by row and then by column, and ends with the ball's square. Any other spelling is a broken link, and so is a drawing that couldn't be played. Opening a link leaves the whiteboard alone. Copy link leaves out anything else that was in the address's query or fragment.
 - **A drawn play's stars and hints are its own,** even if it copies a set play, and aren't among the 72. Next play opens the first unwon set play, or play 1 if they're all won.
-- **Play it, or a score, files a drawn play** in the Playbook. It's listed once, the newest first, and keeps its place and its best stars. Removing it removes its stars, but a hint that's still owed on it isn't forgotten.
+- **Play it, or a score, files a drawn play** in the Playbook. It's listed once, the newest first, and keeps its place and its best stars. It's removed at one press, with its stars, but a hint that's still owed on it isn't forgotten.
 
 ## What's proved
 
@@ -51,10 +55,14 @@ These hold for every position and every play. The prover checks the rules' code 
 - Each player steps, or is blocked, exactly as above. Nobody moves more than one square or changes sides, and someone who can't see the glance is unchanged.
 - A pass is taken by the nearest player on its line after everyone has stepped, and goes out only if there's none.
 - A possession has at most four passes, and stops at a turnover or an open shot. It's a score exactly when the shooter has the ball with no defender beside him. It's a steal exactly when a defender took the last pass, out of bounds when nobody was on its line, and out of time when the fourth pass was caught without scoring.
-- Every play, set or dealt, has a solution within four passes. Making its moves in a real possession scores in par, and no possession scores in fewer. A set play with no solution stops the build, and the dealer throws one away. That the dealer always finds a play is only tested.
+- Every play, set, dealt or drawn, has a solution within four passes. Making its moves in a real possession scores in par, and no possession scores in fewer. A set play with no solution stops the build, and the dealer throws one away. That the dealer always finds a play is only tested.
 - The move in a hint is the first of a shortest way to score. A hint never calls a position a dead end if it can still be won, and at a dead end it says to take back the fewest passes that make it winnable again.
 - Following hints from the start of a play scores in par. From anywhere else in it, even a turnover, five pieces of advice are enough to score, where each is a whole move or how far to go back.
 - A score earns one star, one more if it's marked as par, and one more if it's marked as unaided. Adding it to the record keeps the better result for that play, and changes no other. Noting or forgetting a hint changes only that play. Marking a score, and choosing when to note and forget, are only tested.
+- A drawing never has two players on a square, six on a side or two shooters, and only one of ours can have the ball. Each tool makes just its own change, and is refused exactly when the rules above say, leaving the drawing as it was. Clear, Undo and Copy this play are only tested.
+- For any drawing, the verdict is the first of the five that applies. Its par is the fewest passes that score, and its count has every way to make par, once each. The words that say so are only tested.
+- A drawing has one spelling. If the drawing can be played, that spelling opens a play with exactly its players and its ball, and no other text opens a drawn play. A spelling that's cut short is no drawing's. Putting it in an address, and taking it out again, are only tested.
+- Filing a play that's listed keeps its number and its better stars, and a new one gets a higher number than all the rest. Sorting the list keeps each play once, with the highest number first. Saving and removing them are only tested.
 - The rules, the solver and the hints never read outside a list or make a square that's off the court.
 - Asked for a sound while the sound is off, the speaker starts no note. That the button turns it off, that this stops a sound that has begun, and that nothing else makes a sound, are only tested.
 
@@ -62,16 +70,18 @@ These hold for every position and every play. The prover checks the rules' code 
 
 - **Looks.** In all 24 set plays, each figure stands on his square and wears the hair, headband or beard of his habit and the emblem of his role. In three plays that's checked after every pass too. The colors are checked in one play, by test/colors.py.
 - **Addresses.** Each set play keeps its number and its name. A pickup address deals the play that it always has, for 52 seeds at each level, and for hard-42 in the page too. A dealt play is five on five.
+- **The whiteboard.** Drawing by mouse, finger and keys, Undo, and that the verdict on the screen is that of the figures that are showing. The game behind it is left as it was. test/whiteboard.py tries a site in a folder, a clipboard that refuses, and the hardest drawings to judge that a search could find, which took about a tenth of a second each on a desktop processor. The verdict is marked as a status, but no screen reader has been tried.
+- **Drawn plays.** Their stars and hints, the list, and the ball in each of the Playbook's pictures. test/filing.py files four at the same moment, from frames that stand in for tabs, and plays in a browser that refuses its database.
 - **Broken links.** Which addresses get the message, when it goes, and that it's in sight in 80 shapes of window. It's marked as an alert, but no screen reader has been tried.
 - **Keyboards.** test/keys.py sends Chromium 48 keys as QWERTY, French, German, Russian and Dvorak keyboards would, and with Caps Lock on.
 - **Tips.** Each set play's tip is true of every way to score. Three that only teach a rule or suggest a way are held just to the ways that make par. A new or reworded tip fails until it has a check in tips.tests.
 - **Diagrams.** Reading a set play from its drawing.
 - **Stars.** Awarding and saving them, and when a hint is charged and forgotten.
-- **Fitting the window.** The whole court can be seen at once, in 80 shapes of window. In seven of them, it's checked to be in sight when a possession ends and when it's run back. No real phone has been tried.
+- **Fitting the window.** The whole court can be seen at once, in 80 shapes of window, and so can the whiteboard's with its verdict. At 375 by 553 its tools are in sight too. In seven shapes, the game's court is checked to be in sight when a possession ends and when it's run back. No real phone has been tried.
 - **The rest of the page.** Aiming by mouse, finger and keys, the previews, the coach's words, the replay, and Undo in the middle of a film. After each event, the tests also check that the possession belongs to the play that's shown.
 - **Sound.** Which sounds go with a pass. test/sound_wakes.py measures Chromium's audio after each kind of press, and stands in for a browser that refuses. test/sound_off.py checks for silence while the sound is off. Nothing checks how they sound, and they were written without being heard.
 
-Saved stars and hints are checked at run time as they're read. If they can't be read, the page starts without them.
+Saved stars, hints, drawn plays and the whiteboard's drawing are checked at run time as they're read. If they can't be read, the page starts without them. A listed play's par is the one that was saved with it, and the play is solved afresh when it's opened.
 
 ## The code
 
@@ -81,11 +91,12 @@ It's all in site/src, and the styles are in site/styles.
 |-|-|
 | The rules | court, position, pass, possession |
 | The puzzles | solver, play, hint, playthrough, pickup, diagram, playbook, chapters/ |
+| Drawn plays | drawing, verdict, link |
 | From rules to pictures, words and sounds | point, aim, scene, film, words, soundtrack |
-| What's addressed and saved | choice, record, hinted |
-| The state | game, projector, navigation, keys, speaker |
-| The views | app, stage, bench, pads, result, chooser, help, picture/ |
+| What's addressed and saved | choice, record, hinted, filing |
+| The state | game, projector, navigation, keys, speaker, whiteboard, drawing_keys, cabinet |
+| The views | app, stage, bench, pads, result, chooser, help, easel, sketch, picture/ |
 
 Only the last two rows have vars or views. To add a play, draw it after the last one, since links go by number, and give its tip a check. The page never calls playthrough, which is there for its claims.
 
-The page uses Stet's look, icons, dialog and shortcuts. It leaves out extra/undo, because a possession is already its own history, which the replay needs too. It leaves out toasts and tooltips, because the coach's line and the legend stay in view, and work on a touch screen. A broken link's message isn't a toast either, since on a small phone that hid two rows of the court.
+The page uses Stet's look, icons, dialog and shortcuts, and the whiteboard uses extra/undo and extra/sortable's dragging. The game leaves out extra/undo, because a possession is already its own history, which the replay needs too. It leaves out toasts and tooltips, because the coach's line and the legend stay in view, and work on a touch screen. A broken link's message isn't a toast either, since on a small phone that hid two rows of the court. Nor are the whiteboard's messages, which would cover its tools. Its squares aren't extra/data_table's grid, which edits rows of records, or widgets/list_keys, which goes along one line. Its players aren't an extra/sortable list, since they have squares and no order.

@@ -36,8 +36,8 @@ The brief is [SPEC.md](SPEC.md). Where it's silent, these were decided here, or 
 
 ### Drawn plays
 
-- **A drawing** has one player to a square, five a side at most, and one shooter at most. A new shooter turns the old one into a teammate. The ball goes where its holder is moved, and nobody has it if he's removed or made a defender. A new player is a rookie.
-- **A change that's refused changes nothing,** and says why. So a sixth player who would be the shooter leaves the old shooter as he was.
+- **A drawing** has one player to a square, five a side at most, and one shooter at most. A new shooter turns the old one into a teammate. Only one of ours can be given the ball. It goes where its holder is moved, and nobody has it if he's removed or made a defender. A new player is a rookie.
+- **A change that's refused changes nothing,** and says why: a side is full, a square is taken, the player is a defender and can't have the ball, or there's nobody there. So a sixth player who would be the shooter leaves the old shooter as he was.
 - **Undo** takes back changes one by one, as far as when the whiteboard was opened. A press that changed nothing isn't one of them.
 - **There's one whiteboard in a browser.** It's kept through a reload, and every tab shows the same drawing. A change in another tab ends what Undo can take back in this one, so that it never erases that tab's work.
 - **Nothing on the whiteboard moves or charges the possession in progress,** until Play it. That always opens the drawn play at its start. If it's the play that's open already, it counts as a restart.
@@ -61,7 +61,7 @@ These hold for every position and every play. The prover checks the rules' code 
 - A score earns one star, one more if it's marked as par, and one more if it's marked as unaided. Adding it to the record keeps the better result for that play, and changes no other. Noting or forgetting a hint changes only that play. Marking a score, and choosing when to note and forget, are only tested.
 - A drawing never has two players on a square, six on a side or two shooters, and only one of ours can have the ball. Each tool makes just its own change, and is refused exactly when the rules above say, leaving the drawing as it was. Clear, Undo and Copy this play are only tested.
 - For any drawing, the verdict is the first of the five that applies. Its par is the fewest passes that score, and its count has every way to make par, once each. The words that say so are only tested.
-- A drawing has one spelling. If the drawing can be played, that spelling opens a play with exactly its players and its ball, and no other text opens a drawn play. A spelling that's cut short is no drawing's. Putting it in an address, and taking it out again, are only tested.
+- A drawing in which someone has the ball has one spelling. If the drawing can be played, that spelling opens a play with exactly its players and its ball, and no other text opens a drawn play. A spelling that's cut short is no drawing's. Putting it in an address, and taking it out again, are only tested.
 - Filing a play that's listed keeps its number and its better stars, and a new one gets a higher number than all the rest. Sorting the list keeps each play once, with the highest number first. Saving and removing them are only tested.
 - The rules, the solver and the hints never read outside a list or make a square that's off the court.
 - Asked for a sound while the sound is off, the speaker starts no note. That the button turns it off, that this stops a sound that has begun, and that nothing else makes a sound, are only tested.

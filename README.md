@@ -43,8 +43,17 @@ The brief is [SPEC.md](SPEC.md). Where it's silent, these were decided here, or 
 - **Nothing on the whiteboard moves or charges the possession in progress,** until Play it. That always opens the drawn play at its start. If it's the play that's open already, it counts as a restart.
 - **The verdict** is the first of these that applies: there's no shooter, nobody has the ball, the shooter is open with it already, there's no way to score in four passes, or else the par and the number of ways to make it. Those are the ways that take exactly par, and two differ if any look or throw does. Only then can the play be played or its link copied.
 - **A drawn play has one link,** such as `?play=own-H3sr-F5dr-E6tr-E6`. It lists each player's square, role and habit, by row and then by column, and ends with the ball's square. Any other spelling is a broken link, and so is a drawing that couldn't be played. Opening a link leaves the whiteboard alone. Copy link leaves out anything else that was in the address's query or fragment.
-- **A drawn play's stars and hints are its own,** even if it copies a set play, and aren't among the 72. Next play opens the first unwon set play, or play 1 if they're all won.
+- **A drawn play's stars and hints are its own,** even if it copies a set play, and aren't among the 72. Next play opens the first unwon set play, or deals a hard pickup game if they're all won.
 - **Play it, or a score, files a drawn play** in the Playbook. It's listed once, the newest first, and keeps its place and its best stars. It's removed at one press, with its stars, but a hint that's still owed on it isn't forgotten.
+
+### Rematches
+
+- **A rematch starts exactly as its play does,** with the same squares, roles and ball, except that everyone on both sides is a veteran. It keeps the play's name, and has its own par.
+- **A play has no rematch if they all began as veterans, or if there'd be no way to score in four passes,** since every play has to have a solution. So a rematch has none of its own. Every set play has one, and a few pickup games don't, such as hard-2.
+- **Rematch is offered after any score** on a play that has one, even over par or with a hint. Next play still takes the focus.
+- **Its address has `rematch-` before the play's own,** as in `?play=rematch-7`, and opens whether or not the play has been won. If there's no such rematch, the link is broken.
+- **Nothing done in a rematch changes another play's stars, or the hints owed on it.** Its hints are its own, and are charged and forgotten as any play's are. Its stars are shown but not kept, and it's never listed or marked in the Playbook. Copied to the whiteboard, it's a drawing like any other.
+- **Next play goes where it would from the play itself.**
 
 ## What's proved
 

@@ -14,7 +14,7 @@ task follow_address {
   if choice.parse(link) is some(wanted) {
     if wanted != game.chosen { game.set_up(wanted) }
   } else {
-    number = game.best.next_number()
+    number = game.best.first_unwon() else 1
     if not link.is_empty() { game.set_up_stand_in(number) }
     router.replace(Choice.set_play(number).address())
   }
@@ -38,6 +38,8 @@ pub fn go_to_next() {
       router.push(Choice.set_play(number + 1).address())
     :set_play(_) => deal(:hard)
     :pickup(_, level) => deal(level)
-    :drawn(_) => router.push(Choice.set_play(game.best.next_number()).address())
+    :drawn(_) if game.best.first_unwon() is some(number) =>
+      router.push(Choice.set_play(number).address())
+    :drawn(_) => deal(:hard)
   }
 }

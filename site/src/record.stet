@@ -37,7 +37,7 @@ pub fn Record.add(edit self, name: Str, stars: Stars) {
 
 pub fn Record.total(self) -> Int { playbook.entries.sum(entry => Int(@stars(entry.name))) }
 
-// The number of the first play that's still to be won, or else of the first play.
-pub fn Record.next_number(self) -> Int {
-  (playbook.entries.find_where(entry => @stars(entry.name) == 0) else 0) + 1
+// The number of the first play that's still to be won, or none if they've all been.
+pub fn Record.first_unwon(self) -> Int? {
+  (try playbook.entries.find_where(entry => @stars(entry.name) == 0)) + 1
 }

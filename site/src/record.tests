@@ -147,13 +147,28 @@ test "asking for a hint that isn't given costs nothing" {
 
 test "the page reopens at the first gap in the record, or at the first play if there's none" {
   (gap, address, stars) = each(("Swing It", "/?play=4", 46), ("", "/?play=1", 48))
+  tab = having_won_all_but(gap)
+  tab.visit("/")
+  expect tab.address() == address and total(tab) == "{stars} of 72 stars"
+}
+
+test "a drawn play leads on to the first gap in the record, or to a hard pickup game if there's none" {
+  (gap, heading) =
+    each(("Around the Horn", "Play 5 of 24 · Par 3"), ("", "Hard pickup game · Par 4"))
+  tab = having_won_all_but(gap)
+  tab.visit("/?play=own-H3sr-F5dr-E6tr-E6")
+  make_move(tab, "up-left", "up-right")
+  tab.click("Next play")
+  expect tab.texts(css(".eyebrow")) == [heading]
+}
+
+fn having_won_all_but(name: Str) -> BrowserTab {
   var record = Record()
   for entry in playbook.entries {
-    if entry.name != gap { record.add(entry.name, 2) }
+    if entry.name != name { record.add(entry.name, 2) }
   }
 
   tab = open_blank_tab()
   tab.store(:local, "record", json.encode(record))
-  tab.visit("/")
-  expect tab.address() == address and total(tab) == "{stars} of 72 stars"
+  tab
 }

@@ -2,7 +2,7 @@
 import test_tabs { BrowserTab, becomes_true, css, open_blank_tab, open_tab, wait }
 import ./page_helpers { apology }
 import ./playbook
-import ./whiteboard_helpers { button_on, copied_query, verdict_on, whiteboard_at }
+import ./whiteboard_helpers { button_on, copied_query, open_whiteboard, verdict_on, whiteboard_at }
 
 with test_tabs
 
@@ -177,5 +177,21 @@ test "in any window, the whiteboard's court and verdict are in sight, and each s
       expect (floor.y - squares.y).abs() < 1.5 and (floor.height - squares.height).abs() < 1.5
       expect tab.bounding_box(css(".sketch")).width >= min(400.0, 0.6 * F64(min(width, height)))
     }
+  }
+}
+
+// A touch screen has a wider Close button, which leaves the title less room.
+test "on a phone, the whiteboard's title is whole, and its court, verdict and tools are in sight" {
+  set_time_limit(120s)
+  tab = open_blank_tab()
+  tab.add_touch_screen()
+  tab.visit("/")
+  open_whiteboard(tab)
+  for (width, height) in [(375, 553), (369, 553), (390, 664), (412, 732), (430, 740)] {
+    tab.resize(width, height)
+    title = css("dialog h2")
+    expect tab.texts(title) == ["Whiteboard"] and not tab.overflows_horizontally(title)
+    expect not tab.bounding_box(title).overlaps(tab.bounding_box(css(".edits")))
+    expect is_in_sight(tab, css(".easel"), height)
   }
 }

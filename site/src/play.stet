@@ -1,6 +1,6 @@
 // A puzzle. The page only ever sets up a Play, and there's no Play without a solution.
 import ./pass { Move }
-import ./position { Position }
+import ./position { Position, is_seasoned }
 import ./possession { clock }
 import ./solver { can_win, solve, wins }
 
@@ -22,3 +22,17 @@ pub fn Play.of(start: Position) -> Play? {
 
 // The fewest passes that will do.
 pub fn Play.par(self) -> Size { @solution.size }
+
+// The same play with everyone a veteran. It's none if that's no new puzzle, or can't be won.
+pub fn Play.rematch(self) -> Play? {
+  claim if result is some(again) { is_seasoned(again.start, @start) }
+  claim (result is not none)
+    == (can_win(@start.with_veterans(), 4)
+      and any player in @start.players { player.habit != :veteran })
+
+  // Nobody is offered the puzzle that he has just solved.
+  claim if result is some(again) { again.start != @start }
+
+  if @start.players.all(player => player.habit == :veteran) { return none }
+  Play.of(@start.with_veterans())
+}

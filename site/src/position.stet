@@ -36,6 +36,23 @@ pub fn Position.of(players: [Player], passer: Int) -> Position? {
 
 pub fn Position.ball(self) -> Square { @players[@passer].square }
 
+// The same moment, once everyone on both sides has seen the trick.
+pub fn Position.with_veterans(self) -> Position {
+  claim is_seasoned(result, self)
+
+  Position { players: @players.map(player => Player { ..player, habit: :veteran }), passer: @passer }
+}
+
+// Whether `again` has the squares, the roles and the ball of `first`, and none but veterans.
+pub spec fn is_seasoned(again: Position, first: Position) -> Bool {
+  again.passer == first.passer
+    and again.players.size == first.players.size
+    and every who in 0..first.players.size {
+      (before, after) = (first.players[who], again.players[who])
+      after.square == before.square and after.role == before.role and after.habit == :veteran
+    }
+}
+
 // Whether another player stands between this square and the passer.
 pub fn Position.is_screened(self, square: Square) -> Bool {
   @players.any(player => player.square.is_between(@ball(), square))

@@ -3,13 +3,36 @@ import ./drawing { Drawing }
 import ./link
 import ./pickup { Level }
 import ./playbook { Entry }
+import ./position { is_seasoned }
 import ./verdict { DrawnPlay }
 
 // The plays in the book are numbered from 1.
-pub type Choice = set_play(number: Int) | pickup(seed: u32, level: Level) | drawn(DrawnPlay)
+pub type Choice =
+  | set_play(number: Int)
+  | pickup(seed: u32, level: Level)
+  | drawn(DrawnPlay)
+  | rematch(Rematch)
 
-// Reads the "7" of ?play=7, the "hard-42" of ?play=hard-42, or a drawn play's spelling. It's none
-// if there's no such play.
+pub type Rematch { pub readonly original: Choice, entry: Entry }
+  // It starts exactly as its play does, except that everyone is a veteran.
+  claim is_seasoned(@entry.play.start, @original.entry().play.start)
+
+pub fn Choice.as_rematch(self) -> Choice? {
+  claim (result is none) == (@entry().play.rematch() is none)
+  claim if result is some(choice) { choice is :rematch(it) and it.original == self }
+
+  first = @entry()
+  entry = Entry {
+    name: first.name,
+    tip: "They've all seen that trick now. Everyone is a veteran.",
+    play: try first.play.rematch(),
+  }
+
+  :rematch(Rematch { original: self, entry })
+}
+
+// Reads the "7" of ?play=7, the "hard-42" of ?play=hard-42, or a drawn play's spelling, or one of
+// those after "rematch-". It's none if there's no such play.
 pub fn parse(text: Str) -> Choice? {
   // A drawn play is opened by its own spelling, and by nothing else.
   claim if result is some(:drawn(drawn)) { link.spells(text, drawn.drawing) }
@@ -19,6 +42,11 @@ pub fn parse(text: Str) -> Choice? {
     }
   }
 
+  rest = text.strip_prefix("rematch-") else return parse_original(text)
+  (try parse_original(rest)).as_rematch()
+}
+
+fn parse_original(text: Str) -> Choice? {
   if link.parse(text) is some(drawing) { return :drawn(try DrawnPlay.of(drawing)) }
   if text.cut('-') is (level, some(seed)) {
     return :pickup(try u32.of(try seed.to_int()), try Level.from_name(level))
@@ -28,11 +56,14 @@ pub fn parse(text: Str) -> Choice? {
   if 1 <= number <= playbook.entries.size { :set_play(number) } else { none }
 }
 
-pub fn Choice.address(self) -> Href {
+pub fn Choice.address(self) -> Href { "?play={@spelling()}" }
+
+fn Choice.spelling(self) -> Text {
   match self {
-    :set_play(number) => "?play={number}"
-    :pickup(seed, level) => "?play={level.name}-{seed}"
-    :drawn(drawn) => "?play={link.spell(drawn.drawing)}"
+    :set_play(number) => "{number}"
+    :pickup(seed, level) => "{level.name}-{seed}"
+    :drawn(drawn) => link.spell(drawn.drawing)
+    :rematch(rematch) => "rematch-{rematch.original.spelling()}"
   }
 }
 
@@ -42,6 +73,7 @@ pub fn Choice.saved_name(self) -> Text {
     :set_play(number) => playbook.entries[number - 1].name
     :pickup(seed, level) => "{level.name}-{seed}"
     :drawn(drawn) => link.spell(drawn.drawing)
+    :rematch(rematch) => "rematch-{rematch.original.saved_name()}"
   }
 }
 
@@ -50,6 +82,7 @@ pub fn Choice.heading(self) -> Text {
     :set_play(number) => "Play {number} of {playbook.entries.size}"
     :pickup(_, level) => "{level.label} pickup game"
     :drawn(_) => "Drawn play"
+    :rematch(_) => "Rematch"
   }
 }
 
@@ -66,6 +99,7 @@ pub fn Choice.entry(self) -> Entry {
       tip: "Drawn up by a fan, and checked to have a solution. Send this page's address to challenge a friend.",
       play: drawn.play,
     }
+    :rematch(rematch) => rematch.entry
   }
 }
 

@@ -31,9 +31,11 @@ pub fn file_and_open(drawn: DrawnPlay) {
   if wanted == game.chosen { game.rewind_to(0) } else { router.push(wanted.address()) }
 }
 
+pub fn go_to_next() { go_on_from(game.chosen) }
+
 // After the last play in the book, there are always more pickup games.
-pub fn go_to_next() {
-  match game.chosen {
+fn go_on_from(choice: Choice) {
+  match choice {
     :set_play(number) if number < playbook.entries.size =>
       router.push(Choice.set_play(number + 1).address())
     :set_play(_) => deal(:hard)
@@ -41,5 +43,6 @@ pub fn go_to_next() {
     :drawn(_) if game.best.first_unwon() is some(number) =>
       router.push(Choice.set_play(number).address())
     :drawn(_) => deal(:hard)
+    :rematch(rematch) => go_on_from(rematch.original)
   }
 }

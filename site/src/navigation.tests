@@ -1,9 +1,7 @@
-import test_tabs { BrowserTab, css, open_tab, wait }
-import ./page_helpers { apology, clock, make_move, place_of, play_by_play }
+import test_tabs { css, open_tab, wait }
+import ./page_helpers { apology, clock, heading, make_move, place_of, play_by_play }
 
 with test_tabs
-
-fn heading(tab: BrowserTab) -> Text { tab.texts(css(".scoreboard > div")).join("") }
 
 test "the playbook opens a play, and Back returns from it" {
   tab = open_tab("/?play=2")

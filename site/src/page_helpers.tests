@@ -7,6 +7,8 @@ pub fn make_move(tab: BrowserTab, look: Str, throw: Str) {
   wait(1.5s)
 }
 
+pub fn heading(tab: BrowserTab) -> Text { tab.texts(css(".scoreboard > div")).join("") }
+
 pub fn coach(tab: BrowserTab) -> Text { tab.texts(css(".coach")).join("") }
 
 // What the page says of a broken link. A screen reader announces an alert.
@@ -15,6 +17,16 @@ pub fn apology(tab: BrowserTab) -> Text { tab.texts(role(:alert)).join("") }
 pub fn clock(tab: BrowserTab) -> Text { tab.texts(css(".clock")).join("") }
 
 pub fn play_by_play(tab: BrowserTab) -> List<Text> { tab.texts(css(".play-by-play li:has(span)")) }
+
+pub fn awards(tab: BrowserTab) -> List<Text> { tab.texts(css(".result .earned")) }
+
+// How many stars the Playbook says have been won.
+pub fn total(tab: BrowserTab) -> Text {
+  tab.click("Playbook")
+  text = tab.texts(css(".total")).join("")
+  tab.click("Close")
+  text
+}
 
 // Where the player with this description is drawn.
 pub fn place_of(tab: BrowserTab, player: Str) -> Text? {

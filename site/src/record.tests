@@ -1,17 +1,8 @@
 import test_tabs { BrowserTab, css, open_blank_tab, open_tab, wait }
-import ./page_helpers { make_move }
+import ./page_helpers { awards, make_move, total }
 import ./pickup { Level }
 
 with test_tabs
-
-fn awards(tab: BrowserTab) -> List<Text> { tab.texts(css(".result .earned")) }
-
-fn total(tab: BrowserTab) -> Text {
-  tab.click("Playbook")
-  text = tab.texts(css(".total")).join("")
-  tab.click("Close")
-  text
-}
 
 test "a hint costs a star even after a restart, and so does going over par" {
   tab = open_tab("/")

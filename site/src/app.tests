@@ -108,6 +108,12 @@ test "a pass to nobody goes out, and nobody is blamed" {
   expect coach(tab) == "Nobody was on that line."
 }
 
+test "How to play mentions the rematch" {
+  tab = open_tab("/")
+  tab.click("How to play")
+  expect tab.has_text(css("dialog"), "Rematch opens the same play with everyone a veteran")
+}
+
 test "How to play explains the whiteboard" {
   tab = open_tab("/")
   tab.click("How to play")

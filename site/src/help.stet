@@ -59,6 +59,11 @@ pub view Help(on.close) {
       </li>
     </ol>
     <Legend/>
+    <p>
+      "After you score, "
+      <strong>"Rematch"</strong>
+      " opens the same play with everyone a veteran. It isn't offered if they all were already, or if there'd be no way to score. A rematch has its own address and its own hints, and its stars aren't kept."
+    </p>
     <h3>"Controls"</h3>
     <p>
       "Click or tap the court once to look, and again to pass. To look somewhere else, click the passer. You can also use the pads, or the keys around S to look and the keys around K to pass."

@@ -90,6 +90,38 @@ test "however a possession ends, the court is in sight, and Enter is ready for w
   expect is_in_sight(tab, css("#court"), height) and tab.is_focused(next)
 }
 
+test "on a phone, a score leaves the court and all three buttons in sight, and Enter goes on" {
+  set_time_limit(120s)
+  tab = open_blank_tab()
+  if each(true, false) { tab.add_touch_screen() }
+  tab.resize(375, 553)
+  tab.visit("/?play=7")
+  press_moves(tab, "do")
+  for target in [css("#court"), "Run it back", "Rematch", "Next play"] {
+    expect is_in_sight(tab, target, 553)
+  }
+
+  expect not tab.overflows_horizontally(css("html"))
+  tab.press("enter")
+  expect tab.address() == "/?play=8"
+}
+
+test "at any width, the three buttons after a score fit in one row" {
+  set_time_limit(120s)
+  tab = open_blank_tab()
+  if each(true, false) { tab.add_touch_screen() }
+  tab.visit("/?play=7")
+  press_moves(tab, "do")
+
+  // The icons go between 344 and 345, and again in two columns, at about 684.
+  for width in widths[..] + [344, 345, 684] {
+    tab.resize(width, 400)
+    expect not tab.overflows_horizontally(css("html, .result, .result > div, .result button"))
+    boxes = tab.bounding_boxes(css(".result button"))
+    expect boxes.size == 3 and boxes.all(box => box.y == boxes[0].y)
+  }
+}
+
 test "a play that's run back again can be seen, wherever the page was scrolled to" {
   set_time_limit(120s)
   (width, height) = windows[each(0..windows.size)]

@@ -40,7 +40,10 @@ pub fn Position.ball(self) -> Square { @players[@passer].square }
 pub fn Position.with_veterans(self) -> Position {
   claim is_seasoned(result, self)
 
-  Position { players: @players.map(player => Player { ..player, habit: :veteran }), passer: @passer }
+  Position {
+    players: @players.map(player => Player { ..player, habit: :veteran }),
+    passer: @passer,
+  }
 }
 
 // Whether `again` has the squares, the roles and the ball of `first`, and none but veterans.

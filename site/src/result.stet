@@ -1,10 +1,14 @@
 // What takes the place of the pads once a possession is over.
 import icons { Icon }
+import router
 import ./game
 import ./navigation
 import ./stage
 
 pub view ResultCard() {
+  // It's worked out here, so that a play isn't solved a second time until it has been won.
+  live rematch = game.chosen.as_rematch()
+
   <div class="result">
     <ul aria-label="{game.result.stars()} of 3 stars">
       <Award is_earned={true} label="Scored"/>
@@ -17,17 +21,24 @@ pub view ResultCard() {
         label={if game.result.is_unaided { "No hints" } else { "Took a hint" }}
       />
     </ul>
-    <button
-      on.click={
-        game.replay()
-        stage.bring_into_sight()
+    <div>
+      <button
+        on.click={
+          game.replay()
+          stage.bring_into_sight()
+        }
+      >
+        <Icon name={icons.clapperboard}/>"Run it back"
+      </button>
+      if @rematch is some(rematch) {
+        <button on.click={router.push(rematch.address())}>
+          <Icon name={icons.swords}/>"Rematch"
+        </button>
       }
-    >
-      <Icon name={icons.clapperboard}/>"Run it back"
-    </button>
-    <NextStep on.click={navigation.go_to_next()}>
-      "Next play"<Icon name={icons.arrow_right}/>
-    </NextStep>
+      <NextStep on.click={navigation.go_to_next()}>
+        "Next play"<Icon name={icons.arrow_right}/>
+      </NextStep>
+    </div>
   </div>
 }
 

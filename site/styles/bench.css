@@ -82,15 +82,24 @@
 
 /* A card is as tall as the pads, so that nothing moves when it takes their place. */
 .pads, .result, .turnover { min-height: 11.75rem }
-.result { display: grid; grid-template: 1fr auto / 1fr 1fr; gap: 0.5rem }
-.result ul { grid-column: 1 / -1; display: flex; margin: 0; padding: 0; border-radius: 14px; background: var(--panel) }
+.result { display: grid; grid-template-rows: 1fr auto; gap: 0.5rem }
+.result ul { display: flex; margin: 0; padding: 0; border-radius: 14px; background: var(--panel) }
 .result li { flex: 1; display: grid; place-content: center; justify-items: center; gap: 0.3rem; margin: 0; color: var(--dim); font-size: 0.85rem }
 .result li svg { width: 3.2rem; height: 3.2rem; stroke-width: 1.2 }
 .result .earned { color: var(--look); font-weight: 600 }
 .result .earned svg { fill: currentColor; filter: drop-shadow(0 0 10px #ffd84a80) }
+.result > div { container-type: inline-size; display: flex; gap: 0.5rem }
+.result button { flex: 1; padding-inline: 0.25rem }
 .result button, .turnover button { min-height: 2.75rem }
 .turnover { display: grid; place-content: center; gap: 0.75rem; border-radius: 14px; background: var(--panel); text-align: center }
 .turnover p { margin: 0; color: #ff5468; font: italic 800 2.2rem/1 var(--font-heading); text-transform: uppercase }
+
+/* Three buttons stay in one row, since a second wouldn't fit under the court on a phone. */
+.result > div:has(> :nth-child(3)) button { font-size: 0.875rem }
+
+@container (max-width: 20.5rem) {
+  .result > div:has(> :nth-child(3)) svg { display: none }
+}
 
 /* The play-by-play has a line for each pass on the clock. */
 .play-by-play { margin: 0; padding: 0; list-style: none; counter-reset: pass; font-size: 0.85rem }

@@ -14,7 +14,7 @@
   .bench { gap: 0.5rem }
   .coach { min-height: 2.7em; font-size: 0.88rem }
   .pad button { height: 2.6rem }
-  .tools button, .result button { padding-inline: 0.25rem }
+  .tools button { padding-inline: 0.25rem }
   .pads, .result, .turnover { min-height: 10.5rem }
   .legend { display: grid; grid-template-columns: 1fr 1fr }
   .tiles { grid-template-columns: repeat(3, minmax(0, 1fr)) }

@@ -7,6 +7,13 @@ test "a rematch's address is its play's with a prefix, and reads back" {
   expect rematch.address() == "?play=rematch-{own}" and parse("rematch-{own}") == rematch
 }
 
+test "no two plays or rematches share a hint" {
+  owns = List.filled_by(24, i => "{i + 1}")
+    + ["easy-3", "medium-3", "easy-33", "own-H3sr-F5dr-E6tr-E6", "own-H3ss-F5dr-E6tr-E6"]
+  links = owns + owns.map(own => "rematch-{own}") + ["own-H3sv-F5dv-E6tv-E6"]
+  expect Set.of(links.filter_map(link => parse(link)?.saved_name())).size == links.size
+}
+
 test "a friend can open a rematch without winning its play, and its stars aren't kept"
     with test_tabs {
   set_time_limit(120s)

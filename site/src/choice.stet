@@ -42,6 +42,12 @@ pub fn parse(text: Str) -> Choice? {
     }
   }
 
+  // A rematch is opened by its play's address with the prefix, and by nothing else.
+  claim (result is some(:rematch(_)))
+    == (text.strip_prefix("rematch-") is some(own)
+      and parse_original(own)?.as_rematch() is not none)
+  claim if result is some(:rematch(it)) { parse_original(text[8..]) == it.original }
+
   rest = text.strip_prefix("rematch-") else return parse_original(text)
   (try parse_original(rest)).as_rematch()
 }
@@ -69,6 +75,9 @@ fn Choice.spelling(self) -> Text {
 
 // What a hint on this play is saved under. A set play goes by its name, as it does in the record.
 pub fn Choice.saved_name(self) -> Text {
+  // So a rematch never shares a hint with a play that isn't one.
+  claim result.starts_with("rematch-") == (self is :rematch(_))
+
   match self {
     :set_play(number) => playbook.entries[number - 1].name
     :pickup(seed, level) => "{level.name}-{seed}"

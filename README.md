@@ -4,6 +4,8 @@ A turn-based basketball puzzle. You get a frozen play and four passes. On each m
 
 There are 24 set plays, and pickup games at three levels that are dealt at random. Each play has its own address to share. A set play earns up to three stars, which are kept in the browser: for scoring, for using the fewest passes (par), and for taking no hints.
 
+After a score, Rematch gives you a second puzzle on the same floor, in which everyone is a veteran.
+
 You can also draw up a play of your own on the whiteboard, which is in the Playbook. It says whether the play can be won and in how many ways, and gives you a link to send.
 
 Click or tap the court once to look, and again to pass. You can also use the two pads, or the keys around S to look and those around K to pass. Backspace undoes, R restarts and H gives a hint. These letters, and those on the pads, name places on a QWERTY keyboard.
@@ -64,7 +66,7 @@ These hold for every position and every play. The prover checks the rules' code 
 - Each player steps, or is blocked, exactly as above. Nobody moves more than one square or changes sides, and someone who can't see the glance is unchanged.
 - A pass is taken by the nearest player on its line after everyone has stepped, and goes out only if there's none.
 - A possession has at most four passes, and stops at a turnover or an open shot. It's a score exactly when the shooter has the ball with no defender beside him. It's a steal exactly when a defender took the last pass, out of bounds when nobody was on its line, and out of time when the fourth pass was caught without scoring.
-- Every play, set, dealt or drawn, has a solution within four passes. Making its moves in a real possession scores in par, and no possession scores in fewer. A set play with no solution stops the build, and the dealer throws one away. That the dealer always finds a play is only tested.
+- Every play, set, dealt, drawn or a rematch, has a solution within four passes. Making its moves in a real possession scores in par, and no possession scores in fewer. A set play with no solution stops the build, and the dealer throws one away. That the dealer always finds a play is only tested.
 - The move in a hint is the first of a shortest way to score. A hint never calls a position a dead end if it can still be won, and at a dead end it says to take back the fewest passes that make it winnable again.
 - Following hints from the start of a play scores in par. From anywhere else in it, even a turnover, five pieces of advice are enough to score, where each is a whole move or how far to go back.
 - A score earns one star, one more if it's marked as par, and one more if it's marked as unaided. Adding it to the record keeps the better result for that play, and changes no other. Noting or forgetting a hint changes only that play. Marking a score, and choosing when to note and forget, are only tested.
@@ -72,6 +74,8 @@ These hold for every position and every play. The prover checks the rules' code 
 - For any drawing, the verdict is the first of the five that applies. Its par is the fewest passes that score, and its count has every way to make par, once each. The words that say so are only tested.
 - A drawing in which someone has the ball has one spelling. If the drawing can be played, that spelling opens a play with exactly its players and its ball, and no other text opens a drawn play. A spelling that's cut short is no drawing's. Putting it in an address, and taking it out again, are only tested.
 - Filing a play that's listed keeps its number and its better stars, and a new one gets a higher number than all the rest. Sorting the list keeps each play once, with the highest number first. Saving and removing them are only tested.
+- A rematch has its play's squares, roles and ball, and none but veterans. A play has one exactly when someone in it isn't a veteran and the veterans' version can be won, so it's never the puzzle that was just solved. Only `rematch-` and then an address of that play opens it. Offering the button, and the address that it goes to, are only tested.
+- A rematch's hint is never saved under the name of a play that isn't a rematch. That two rematches don't share one, that the page uses those names, and that it saves no stars for a rematch, are only tested.
 - The rules, the solver and the hints never read outside a list or make a square that's off the court.
 - Asked for a sound while the sound is off, the speaker starts no note. That the button turns it off, that this stops a sound that has begun, and that nothing else makes a sound, are only tested.
 
@@ -81,12 +85,13 @@ These hold for every position and every play. The prover checks the rules' code 
 - **Addresses.** Each set play keeps its number and its name. A pickup address deals the play that it always has, for 52 seeds at each level, and for hard-42 in the page too. A dealt play is five on five.
 - **The whiteboard.** Drawing by mouse, finger and keys, Undo, and that the verdict on the screen is that of the figures that are showing. The game behind it is left as it was. test/whiteboard.py tries a site in a folder, a clipboard that refuses, and the hardest drawings to judge that a search could find, which took about a tenth of a second each on a desktop processor. The verdict is marked as a status, but no screen reader has been tried.
 - **Drawn plays.** Their stars and hints, the list, and the ball in each of the Playbook's pictures. test/filing.py files four at the same moment, from frames that stand in for tabs, and plays in a browser that refuses its database.
+- **Rematches.** Their heading and tip, their hints and stars beside their play's, in one tab and in two, and where Next play goes. Every set play has one. test/rematch.py follows hints through the rematches of hard plays. One is solved as the winning pass lands, which took under a twentieth of a second for those on a desktop processor.
 - **Broken links.** Which addresses get the message, when it goes, and that it's in sight in 80 shapes of window. It's marked as an alert, but no screen reader has been tried.
 - **Keyboards.** test/keys.py sends Chromium 48 keys as QWERTY, French, German, Russian and Dvorak keyboards would, and with Caps Lock on.
 - **Tips.** Each set play's tip is true of every way to score. Three that only teach a rule or suggest a way are held just to the ways that make par. A new or reworded tip fails until it has a check in tips.tests.
 - **Diagrams.** Reading a set play from its drawing.
 - **Stars.** Awarding and saving them, and when a hint is charged and forgotten.
-- **Fitting the window.** The whole court can be seen at once, in 80 shapes of window, and so can the whiteboard's with its verdict. At 375 by 553 its tools are in sight too. In seven shapes, the game's court is checked to be in sight when a possession ends and when it's run back. No real phone has been tried.
+- **Fitting the window.** The whole court can be seen at once, in 80 shapes of window, and so can the whiteboard's with its verdict. At 375 by 553 its tools and its whole title are in sight too, and after a score so are the game's court and all three buttons. In seven shapes, the game's court is checked to be in sight when a possession ends and when it's run back. No real phone has been tried.
 - **The rest of the page.** Aiming by mouse, finger and keys, the previews, the coach's words, the replay, and Undo in the middle of a film. After each event, the tests also check that the possession belongs to the play that's shown.
 - **Sound.** Which sounds go with a pass. test/sound_wakes.py measures Chromium's audio after each kind of press, and stands in for a browser that refuses. test/sound_off.py checks for silence while the sound is off. Nothing checks how they sound, and they were written without being heard.
 

@@ -20,6 +20,7 @@ pub type Rematch { pub readonly original: Choice, entry: Entry }
 pub fn Choice.as_rematch(self) -> Choice? {
   claim (result is none) == (@entry().play.rematch() is none)
   claim if result is some(choice) { choice is :rematch(it) and it.original == self }
+  claim if result is some(choice) { is_seasoned(choice.entry().play.start, @entry().play.start) }
 
   first = @entry()
   entry = Entry {

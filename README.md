@@ -59,25 +59,43 @@ The brief is [SPEC.md](SPEC.md). Where it's silent, these were decided here, or 
 
 ## What's proved
 
-These hold for every position and every play. The prover checks the rules' code and one function of the speaker, and not what the page draws or how it calls that code. Nor does it say how long a search takes.
+These hold for every position and every play. They're proved of the code that works out each answer. The page around that code is only tested: which play an address puts on the court, what a press does, what's drawn and said, and what's saved. Nothing is proved about how long a search takes.
+
+**Playing**
 
 - No two players share a square, and none leaves the court.
 - The passer's face is seen from exactly the squares that the rule of sight gives. It's always seen from the next square that way, and never from straight behind his head.
 - Each player steps, or is blocked, exactly as above. Nobody moves more than one square or changes sides, and someone who can't see the glance is unchanged.
 - A pass is taken by the nearest player on its line after everyone has stepped, and goes out only if there's none.
 - A possession has at most four passes, and stops at a turnover or an open shot. It's a score exactly when the shooter has the ball with no defender beside him. It's a steal exactly when a defender took the last pass, out of bounds when nobody was on its line, and out of time when the fourth pass was caught without scoring.
-- Every play, set, dealt, drawn or a rematch, has a solution within four passes. Making its moves in a real possession scores in par, and no possession scores in fewer. A set play with no solution stops the build, and the dealer throws one away. That the dealer always finds a play is only tested.
+- Every play, whether set, dealt, drawn or a rematch, can be won in par, which is four passes at most, and never in fewer. That the dealer always finds a pickup game is only tested.
+- The rules, the solver and the hints never crash by reading outside a list or going off the court.
+
+**Hints and stars**
+
 - The move in a hint is the first of a shortest way to score. A hint never calls a position a dead end if it can still be won, and at a dead end it says to take back the fewest passes that make it winnable again.
-- Following hints from the start of a play scores in par. From anywhere else in it, even a turnover, five pieces of advice are enough to score, where each is a whole move or how far to go back.
-- A score earns one star, one more if it's marked as par, and one more if it's marked as unaided. Adding it to the record keeps the better result for that play, and changes no other. Noting or forgetting a hint changes only that play. Marking a score, and choosing when to note and forget, are only tested.
-- A drawing never has two players on a square, six on a side or two shooters, and only one of ours can have the ball. Each tool makes just its own change, and is refused exactly when the rules above say, leaving the drawing as it was. Clear, Undo and Copy this play are only tested.
-- For any drawing, the verdict is the first of the five that applies. Its par is the fewest passes that score, and its count has every way to make par, once each. The words that say so are only tested.
-- A drawing in which someone has the ball has one spelling. If the drawing can be played, that spelling opens a play with exactly its players and its ball, and no other text opens a drawn play. A spelling that's cut short is no drawing's. Putting it in an address, and taking it out again, are only tested.
-- Filing a play that's listed keeps its number and its better stars, and a new one gets a higher number than all the rest. Sorting the list keeps each play once, with the highest number first. Saving and removing them are only tested.
-- A rematch has its play's squares, roles and ball, and none but veterans. A play has one exactly when someone in it isn't a veteran and the veterans' version can be won, so it's never the puzzle that was just solved. Only `rematch-` and then an address of that play opens it. Offering the button, and the address that it goes to, are only tested.
-- A rematch's hint is never saved under the name of a play that isn't a rematch. That two rematches don't share one, that the page uses those names, and that it saves no stars for a rematch, are only tested.
-- The rules, the solver and the hints never read outside a list or make a square that's off the court.
-- Asked for a sound while the sound is off, the speaker starts no note. That the button turns it off, that this stops a sound that has begun, and that nothing else makes a sound, are only tested.
+- Following hints from the start of a play scores in par. From anywhere else in it, even a turnover, five hints are enough, where each is a whole move or how far to go back.
+- A score earns one star, one more for par, and one more for taking no hint. Telling whether you made par or took a hint is only tested, and so is the total out of 72.
+- A play keeps its best stars. Recording stars, or noting or forgetting a hint, changes no other play's. That relies on each play being saved under a name of its own, which is only tested.
+
+**Drawn plays**
+
+- A drawing never has two players on a square, six on a side or two shooters, and only one of ours can have the ball.
+- Each of the nine tools makes just its own change. It's refused exactly when the rules above say, and then changes nothing. The reason that it gives is only tested, and so are Clear, Undo and Copy this play.
+- For any drawing, the verdict is the first of the five that applies. Its par is the fewest passes that score, and it counts each way to make par once.
+- A drawing that can be played has just one link, which reads back as exactly its players and its ball. No other text reads as that play, and a link that's cut short reads as no drawing at all.
+- A play that's filed again keeps its place and its best stars, and a new one goes first. The list is in that order, with each play once. Removing a play is only tested.
+
+**Rematches**
+
+- A rematch has its play's squares, roles and ball, and none but veterans.
+- A play has a rematch exactly when someone in it isn't a veteran, and the veterans' version can be won. It may be easier than the play, or be won by the same moves.
+- An address names a rematch exactly when it's `rematch-` and then the address of a play that has one.
+- That a rematch leaves other plays' stars and hints alone is only tested. What's proved is that the name for its hint can't be that of a set, pickup or drawn play.
+
+**Sound**
+
+- While the sound is off, asking for a sound starts no note. That the button turns it off, that this stops a sound that has begun, and that nothing else makes a sound, are only tested.
 
 ## What's only tested
 

@@ -1,26 +1,10 @@
 import test_tabs { BrowserTab, css, open_blank_tab, open_tab, wait }
-import ./page_helpers { make_move }
+import ./page_helpers { make_move, playbook_of }
 import ./whiteboard_helpers {
   button_on, open_whiteboard, pictured, verdict_on, whiteboard_at, work_on,
 }
 
 with test_tabs
-
-// The drawn plays in the Playbook, each as its link, its par and its stars, and then the total.
-fn playbook_of(tab: BrowserTab) -> List<Text> {
-  tab.click("Playbook")
-  var lines = List<Text>()
-  for i in 1..=tab.count(css(".drawn li")) {
-    tile = ".drawn li:nth-child({i}) a"
-    shown = tab.texts(css("{tile} > span:not(.sr-only)")).join(" ")
-    lines.push("{tab.attribute(css(tile), "href") else ""} {shown}")
-  }
-
-  expect tab.is_visible("Drawn plays") == not lines.is_empty()
-  lines.append(tab.texts(css(".total")))
-  tab.click("Close")
-  lines
-}
 
 fn awards(tab: BrowserTab) -> Int { tab.count(css(".result .earned")) }
 

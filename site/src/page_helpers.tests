@@ -28,6 +28,22 @@ pub fn total(tab: BrowserTab) -> Text {
   text
 }
 
+// The drawn plays in the Playbook, each as its link, its par and its stars, and then the total.
+pub fn playbook_of(tab: BrowserTab) -> List<Text> {
+  tab.click("Playbook")
+  var lines = List<Text>()
+  for i in 1..=tab.count(css(".drawn li")) {
+    tile = ".drawn li:nth-child({i}) a"
+    shown = tab.texts(css("{tile} > span:not(.sr-only)")).join(" ")
+    lines.push("{tab.attribute(css(tile), "href") else ""} {shown}")
+  }
+
+  expect tab.is_visible("Drawn plays") == not lines.is_empty()
+  lines.append(tab.texts(css(".total")))
+  tab.click("Close")
+  lines
+}
+
 // Where the player with this description is drawn.
 pub fn place_of(tab: BrowserTab, player: Str) -> Text? {
   tab.attribute(css("#court .figure[aria-label='{player}']"), "transform")

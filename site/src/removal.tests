@@ -1,5 +1,6 @@
 // A drawn play leaves the Playbook only when Remove is pressed for that very play.
-import test_tabs { BoundingBox, BrowserTab, css, open_blank_tab, wait }
+import random
+import test_tabs { BoundingBox, BrowserTab, css, open_blank_tab, open_tab, wait }
 import ./page_helpers { make_move, playbook_of }
 
 with test_tabs
@@ -60,4 +61,95 @@ test "five presses where a bin is remove nothing" {
   }
 
   expect_saved(tab, links)
+}
+
+const question = "Remove this play and its stars?"
+
+// Each of these plays has its defender on a square of his own.
+fn link_with(defender: Str) -> Text { "own-{defender}dr-H3sr-E6tr-E6" }
+
+fn file_plays(tab: BrowserTab) {
+  for place, defender in defenders {
+    card = "\{\"number\":{defenders.size - place},\"par\":1,\"stars\":3}"
+    tab.store_file("drawn/{link_with(defender)}", card.bytes)
+  }
+
+  tab.reload()
+  tab.click("Playbook")
+  wait(500ms)
+}
+
+const defenders: List<Text> = [
+  "A1", "B1", "C1", "D1", "E1", "F1", "G1", "H1", "I1", "A2", "B2", "C2",
+]
+
+test "whatever is pressed, a play goes only when Remove answers the question about it" {
+  set_time_limit(120s)
+  var rng = random.new(each(1, 2, 3))
+  var kept = copy defenders
+  tab = open_tab("/")
+  file_plays(tab)
+  for _ in 0..10 {
+    place = rng.below(kept.size)
+    tab.click(bin(place))
+    expect tab.count(css("h2", text: question)) == 1 and tab.is_focused("Keep")
+    expect tab.has_text(css("dialog dialog"), "rookie defender on {kept[place]}")
+    match rng.below(6) {
+      0 => tab.click("Keep")
+      1 => tab.press("enter")
+      2 => tab.press("escape")
+      3 => {
+        for _ in 0..2 { tab.press("escape") }
+        tab.click("Playbook")
+      }
+      else => {
+        tab.click("Remove")
+        _ = kept.remove(place)
+      }
+    }
+
+    expect not tab.is_visible(question) and tab.count(css(".drawn li")) == kept.size
+  }
+
+  expect kept.size < defenders.size
+  expect_saved(tab, kept.map(link_with).map(link => link[..]))
+}
+
+// A finger is less exact than the bin's edge, and the browser gives its tap to a button nearby.
+fn with_slack(box: BoundingBox) -> BoundingBox {
+  BoundingBox {
+    x: box.x - 16.0,
+    y: box.y - 16.0,
+    width: box.width + 32.0,
+    height: box.height + 32.0,
+  }
+}
+
+test "in any window, wherever a bin is scrolled to, Remove is in sight and well clear of it" {
+  set_time_limit(120s)
+  (width, height) = each((320, 454), (375, 553), (568, 270), (844, 340), (1280, 800))
+  tab = open_blank_tab()
+  tab.add_touch_screen()
+  tab.resize(width, height)
+  tab.visit("/")
+  file_plays(tab)
+  var asked = 0
+  for turn in 0..24 {
+    tab.scroll_by(css(".chooser"), 0.0, 25.0)
+    in_sight = tab.bounding_boxes(css(".drawn li > button"))
+      .filter(box => box.y > 0.0 and box.y + box.height < F64(height))
+    if in_sight.is_empty() { continue }
+    spot = in_sight[turn % in_sight.size]
+    press_spot(tab, spot, by_finger: true)
+    expect not tab.bounding_box("Remove").overlaps(with_slack(spot))
+    for target in [css("h2", text: question), "Keep", "Remove"] {
+      box = tab.bounding_box(target)
+      expect box.y >= 0.0 and box.y + box.height <= F64(height)
+    }
+
+    tab.press("escape")
+    asked += 1
+  }
+
+  expect asked >= 10
 }

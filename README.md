@@ -46,7 +46,8 @@ The brief is [SPEC.md](SPEC.md). Where it's silent, these were decided here, or 
 - **The verdict** is the first of these that applies: there's no shooter, nobody has the ball, the shooter is open with it already, there's no way to score in four passes, or else the par and the number of ways to make it. Those are the ways that take exactly par, and two differ if any look or throw does. Only then can the play be played or its link copied.
 - **A drawn play has one link,** such as `?play=own-H3sr-F5dr-E6tr-E6`. It lists each player's square, role and habit, by row and then by column, and ends with the ball's square. Any other spelling is a broken link, and so is a drawing that couldn't be played. Opening a link leaves the whiteboard alone. Copy link leaves out anything else that was in the address's query or fragment.
 - **A drawn play's stars and hints are its own,** even if it copies a set play, and aren't among the 72. Next play opens the first unwon set play, or deals a hard pickup game if they're all won.
-- **Play it, or a score, files a drawn play** in the Playbook. It's listed once, the newest first, and keeps its place and its best stars. It's removed at one press, with its stars, but a hint that's still owed on it isn't forgotten.
+- **Play it, or a score, files a drawn play** in the Playbook. It's listed once, the newest first, and keeps its place and its best stars.
+- **A drawn play leaves the Playbook only when Remove is pressed for that very play.** Its bin only asks, and the question shows the play and marks it in the list. Keep has the focus. Keep, Escape or closing the Playbook leaves it as it was, and nothing else can be pressed until then, so one question is open at most. The question is never over the bin, so pressing there again does nothing. The play's stars go with it, but a hint that's still owed on it isn't forgotten.
 
 ### Rematches
 
@@ -103,6 +104,7 @@ These hold for every position and every play. They're proved of the code that wo
 - **Addresses.** Each set play keeps its number and its name. A pickup address deals the play that it always has, for 52 seeds at each level, and for hard-42 in the page too. A dealt play is five on five.
 - **The whiteboard.** Drawing by mouse, finger and keys, Undo, and that the verdict on the screen is that of the figures that are showing. The game behind it is left as it was. test/whiteboard.py tries a site in a folder, a clipboard that refuses, and the hardest drawings to judge that a search could find, which took about a tenth of a second each on a desktop processor. The verdict is marked as a status, but no screen reader has been tried.
 - **Drawn plays.** Their stars and hints, the list, and the ball in each of the Playbook's pictures. test/filing.py files four at the same moment, from frames that stand in for tabs, and plays in a browser that refuses its database.
+- **Removing a drawn play.** Random runs of bins and answers, repeated presses by finger, mouse and Enter, and another tab changing the list meanwhile. Remove is checked to be clear of the bin in five shapes of window, however the list is scrolled.
 - **Rematches.** Their heading and tip, their hints and stars beside their play's, in one tab and in two, and where Next play goes. Every set play has one. test/rematch.py follows hints through the rematches of hard plays. One is solved as the winning pass lands, which took under a twentieth of a second for those on a desktop processor.
 - **Broken links.** Which addresses get the message, when it goes, and that it's in sight in 80 shapes of window. It's marked as an alert, but no screen reader has been tried.
 - **Keyboards.** test/keys.py sends Chromium 48 keys as QWERTY, French, German, Russian and Dvorak keyboards would, and with Caps Lock on.
@@ -127,8 +129,8 @@ It's all in site/src, and the styles are in site/styles.
 | From rules to pictures, words and sounds | point, aim, scene, film, words, soundtrack |
 | What's addressed and saved | choice, record, hinted, filing |
 | The state | game, projector, navigation, keys, speaker, whiteboard, drawing_keys, cabinet |
-| The views | app, stage, bench, pads, result, chooser, help, easel, sketch, picture/ |
+| The views | app, stage, bench, pads, result, chooser, removal, help, easel, sketch, picture/ |
 
 Only the last two rows have vars or views. To add a play, draw it after the last one, since links go by number, and give its tip a check. The page never calls playthrough, which is there for its claims.
 
-The page uses Stet's look, icons, dialog and shortcuts, and the whiteboard uses extra/undo and extra/sortable's dragging. The game leaves out extra/undo, because a possession is already its own history, which the replay needs too. It leaves out toasts and tooltips, because the coach's line and the legend stay in view, and work on a touch screen. A broken link's message isn't a toast either, since on a small phone that hid two rows of the court. Nor are the whiteboard's messages, which would cover its tools. Its squares aren't extra/data_table's grid, which edits rows of records, or widgets/list_keys, which goes along one line. Its players aren't an extra/sortable list, since they have squares and no order.
+The page uses Stet's look, icons, dialog and shortcuts, and the whiteboard uses extra/undo and extra/sortable's dragging. The game leaves out extra/undo, because a possession is already its own history, which the replay needs too. It leaves out toasts and tooltips, because the coach's line and the legend stay in view, and work on a touch screen. A broken link's message isn't a toast either, since on a small phone that hid two rows of the court. Nor are the whiteboard's messages, which would cover its tools. Its squares aren't extra/data_table's grid, which edits rows of records, or widgets/list_keys, which goes along one line. Its players aren't an extra/sortable list, since they have squares and no order. The question before a removal is an AlertDialog and not `dialog.confirm`, which has no place for the play's picture, and could put Remove where the bin was.

@@ -96,6 +96,7 @@ test "two tabs keep each other's plays, and one that's removed loses its stars a
 
   one.click("Playbook")
   one.click("Remove the play with rookie shooter on H3, rookie teammate on E6 with the ball")
+  one.click("Remove")
   one.reload()
   expect playbook_of(one) == ["{guarded} Par 1", "0 of 72 stars"]
   expect one.address() == "/{plain}"

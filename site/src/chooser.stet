@@ -13,6 +13,7 @@ import ./playbook { Entry }
 import ./point { center_of }
 import ./position { Player }
 import ./record { Stars }
+import ./removal
 import ./words
 
 pub view Chooser(on.draw, on.close) {
@@ -79,6 +80,7 @@ view DrawnPlays(on.open) {
 }
 
 view DrawnTile(name: Str, card: Card, ...a) {
+  var is_asking = false
   live drawing = link.parse(name)
 
   sketch = @drawing else return
@@ -97,12 +99,26 @@ view DrawnTile(name: Str, card: Card, ...a) {
       <span class="sr-only">{lineup}</span>
     </a>
     <button
+      id="bin-{name}"
       class="ghost icon"
       aria-label="Remove the play with {lineup}"
-      on.click={cabinet.remove(name)}
+      on.click={@is_asking = true}
     >
       <Icon name={icons.trash_2}/>
     </button>
+    if @is_asking {
+      <removal.Question
+        bin_id="bin-{name}"
+        on.keep={@is_asking = false}
+        on.remove={cabinet.remove(name)}
+      >
+        <div class="tile">
+          <Thumbnail players={sketch.players} ball={sketch.ball}/>
+          <StarBadge stars={card.stars}/>
+        </div>
+        <p>"Par {card.par}: {lineup}."</p>
+      </removal.Question>
+    }
   </li>
 }
 

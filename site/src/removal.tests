@@ -153,3 +153,67 @@ test "in any window, wherever a bin is scrolled to, Remove is in sight and well 
 
   expect asked >= 10
 }
+
+test "Keep and Escape leave the middle play, and two presses of Remove take only that one" {
+  set_time_limit(120s)
+  is_phone = each(true, false)
+  tab = with_three_plays(is_phone)
+  for answer in ["Keep", "escape"] {
+    tab.click(bin(1))
+    expect tab.is_visible(question) and tab.is_focused("Keep")
+    expect tab.texts(css("#removal-play")) == [
+      "★★★ Par 1: veteran shooter on H3, veteran defender on F5, veteran teammate on E6 with the ball.",
+    ]
+    if answer == "Keep" { tab.click(answer) } else { tab.press(answer) }
+    expect tab.count(css(".drawn li")) == 3 and tab.is_focused(bin(1))
+  }
+
+  tab.click(bin(1))
+  spot = tab.bounding_box("Remove")
+  press_spot(tab, spot, is_phone)
+  expect tab.is_focused(css(".drawn"))
+  press_spot(tab, spot, is_phone)
+  expect_saved(tab, [links[0], links[2]])
+}
+
+test "a hint that's owed on a removed play is still owed" {
+  tab = open_tab("/?play={links[0]}")
+  make_move(tab, "up-left", "up-right")
+  for target in ["Restart", "Hint", "Playbook", bin(0), "Remove"] { tab.click(target) }
+  expect_saved(tab, [])
+  make_move(tab, "up-left", "up-right")
+  expect playbook_of(tab) == ["?play={links[0]} Par 1 ★★☆", "0 of 72 stars"]
+}
+
+test "the question stays with its play while another tab changes the list, and goes with it" {
+  set_time_limit(120s)
+  tab = open_tab("/")
+  file_plays(tab)
+  tab.click(bin(1))
+  tab.store_file("drawn/{link_with("A1")}", none)
+  tab.store_file("drawn/{links[0]}", `{"number":99,"par":1,"stars":3}`.bytes)
+  tab.store_file("drawn/{link_with("C1")}", `{"number":98,"par":1,"stars":3}`.bytes)
+  wait(500ms)
+  expect tab.is_focused("Keep") and tab.has_text(css("#removal-play"), "defender on B1")
+  if each(true, false) {
+    tab.click("Remove")
+  } else {
+    tab.store_file("drawn/{link_with("B1")}", none)
+  }
+
+  wait(500ms)
+  expect not tab.is_visible(question)
+  kept = [copy links[0]] + defenders[2..].map(link_with)
+  expect_saved(tab, kept.map(link => link[..]))
+}
+
+test "the question can still be answered after the phone is turned" {
+  tab = open_tab("/")
+  tab.resize(375, 553)
+  file_plays(tab)
+  tab.click(bin(0))
+  tab.resize(667, 331)
+  wait(500ms)
+  keep = tab.bounding_box("Keep")
+  expect keep.y >= 0.0 and keep.y + keep.height <= 331.0
+}

@@ -28,8 +28,26 @@
 .drawn li { position: relative; margin: 0 }
 .drawn .tile { display: block }
 .drawn .tile > svg { margin-bottom: 0 }
-.drawn .tile > svg + span { line-height: 2.25rem }
-.drawn button { position: absolute; right: 0; bottom: 0; width: 2.25rem; height: 2.25rem; color: var(--dim) }
+.drawn li > .tile > svg + span { line-height: 2.25rem }
+.drawn li > button { position: absolute; right: 0; bottom: 0; width: 2.25rem; height: 2.25rem; color: var(--dim) }
+.drawn li:has(.removal) > :is(.tile, button) { color: #ff5468 }
+.drawn li:has(.removal) > .tile { border-radius: 8px; outline: 3px solid; outline-offset: 2px }
+
+/* The question before a play is removed. */
+.app .removal { display: grid; grid-template: minmax(0, 1fr) / minmax(0, 26rem); place-content: center; max-width: none; max-height: none; margin: 0; padding: 0.5rem; border: 0; background: none; box-shadow: none; transform-origin: 0 0; animation: none }
+.app .removal::backdrop { background: #05060d60 }
+.removal > div:not([popover]) { align-self: center; display: flex; flex-direction: column; gap: 0.6rem; max-height: 100%; margin: 0; padding: 0.75rem; overflow: auto; border: 1px solid #ff5468; border-radius: 14px; background: var(--panel) }
+.app .removal h2 { font: 700 1rem/1.25 var(--font-sans); text-transform: none }
+#removal-play { display: grid; grid-template-columns: 5.5rem 1fr; gap: 0.75rem; padding: 0.3rem 0.3rem 0 0; overflow: auto }
+#removal-play p { margin: 0; font-size: 0.82rem; line-height: 1.3 }
+.removal footer { display: grid; grid-template-columns: 1fr 1fr; gap: 0.75rem }
+
+/* On a phone on its side, the buttons go beside the play. */
+@media (max-height: 28rem) and (min-width: 34rem) {
+  .app .removal { grid-template-columns: minmax(0, 42rem) }
+  .removal > div:not([popover]) { display: grid; grid-template: auto minmax(0, 1fr) / 1fr auto; row-gap: 0.25rem }
+  .removal footer { grid-area: 1 / 2 / 3; align-self: center }
+}
 
 /* How to play. */
 .help { width: 40rem; max-width: calc(100vw - 1rem) }

@@ -31,8 +31,8 @@ body { margin: 0; background: var(--night) }
   white-space: nowrap;
 }
 
-.app button:not(.primary, .ghost, .plain, .pad *) { border: 1px solid var(--edge); background: #252a4a }
-.app button:not(.primary, .plain, .pad *, :disabled):hover { background: var(--edge) }
+.app button:not(.primary, .danger, .ghost, .plain, .pad *) { border: 1px solid var(--edge); background: #252a4a }
+.app button:not(.primary, .danger, .plain, .pad *, :disabled):hover { background: var(--edge) }
 .masthead button[aria-pressed] { color: inherit; background: none }
 .masthead h1 span { color: var(--look) }
 

@@ -1,0 +1,81 @@
+// A banner doesn't hide what it announces.
+import test_tabs { BoundingBox, BrowserTab, becomes_true, css, open_tab, wait }
+import ./court { Square }
+import ./helpers { square_named }
+import ./page_helpers { play_by_play }
+import ./words
+
+with test_tabs
+
+fn opened(play: Str, is_phone: Bool) -> BrowserTab {
+  tab = open_tab("/?play={play}")
+  if is_phone { tab.resize(375, 553) }
+  tab.set_frame_rate(10)
+
+  // Then a banner has landed as soon as it shows.
+  tab.set_reduced_motion(true)
+  tab
+}
+
+// Each move is the key for its look, and the key for its pass.
+fn press_moves(tab: BrowserTab, moves: Str) {
+  for move in moves.split(' ') {
+    for key in move.chars { tab.press("{key}") }
+    wait(1.3s)
+  }
+}
+
+// Waits for a banner, checks that it's all on the picture, and gives what it covers.
+fn banner_saying(tab: BrowserTab, text: Str) -> BoundingBox {
+  expect becomes_true(6s, () => tab.texts(css(".headline")) == [text])
+  (box, picture) = (tab.bounding_box(css(".headline")), tab.bounding_box(css("#court")))
+  shadow = 0.012 * picture.width
+  covered = BoundingBox { ..box, width: box.width + shadow, height: box.height + shadow }
+  expect covered.x >= picture.x and covered.x + covered.width <= picture.x + picture.width
+  expect covered.y >= picture.y and covered.y + covered.height <= picture.y + picture.height
+  covered
+}
+
+fn expect_clear(tab: BrowserTab, covered: BoundingBox, taker: Square) {
+  player = "#court .figure[aria-label$=' on {words.square_name(taker)}']"
+  boxes = tab.bounding_boxes(css("{player}, #court .ball"))
+  expect boxes.size == 2 and not boxes.any(box => box.overlaps(covered))
+}
+
+fn squares_around(tab: BrowserTab, square: Square) -> BoundingBox {
+  floor = tab.bounding_box(css("#court rect[fill='url(#parquet)']"))
+  side = floor.width / 9.0
+  BoundingBox {
+    x: floor.x + F64(square.column - 1) * side,
+    y: floor.y + F64(square.row - 1) * side,
+    width: 3.0 * side,
+    height: 3.0 * side,
+  }
+}
+
+fn expect_score_in_sight(tab: BrowserTab, shooter: Square) {
+  open = banner_saying(tab, "He's open!")
+  expect_clear(tab, open, shooter)
+  expect not open.overlaps(squares_around(tab, shooter))
+  swish = banner_saying(tab, "Swish!")
+  expect_clear(tab, swish, shooter)
+  expect not tab.bounding_boxes(css("#court :is(.net, .backboard)")).any(box => box.overlaps(swish))
+}
+
+test "the banners for a score leave the shooter, his room and the hoop in sight" {
+  set_time_limit(120s)
+  (play, moves, square) = each(("7", "do", "F3"), ("12", "xu x. xu cl", "G4"))
+  tab = opened(play, is_phone: each(false, true))
+  press_moves(tab, moves)
+  expect (play_by_play(tab).last() else "").ends_with("Shooter open on {square}")
+  expect_score_in_sight(tab, square_named(square))
+}
+
+test "the banner for a steal leaves the thief and the ball in sight" {
+  set_time_limit(120s)
+  (play, moves, square) = each(("12", "qi", "E3"), ("13", "xm", "D7"))
+  tab = opened(play, is_phone: each(false, true))
+  press_moves(tab, moves)
+  expect (play_by_play(tab).last() else "").ends_with("Stolen on {square}")
+  expect_clear(tab, banner_saying(tab, "Stolen!"), square_named(square))
+}

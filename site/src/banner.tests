@@ -79,3 +79,26 @@ test "the banner for a steal leaves the thief and the ball in sight" {
   expect (play_by_play(tab).last() else "").ends_with("Stolen on {square}")
   expect_clear(tab, banner_saying(tab, "Stolen!"), square_named(square))
 }
+
+// Everyone in these plays is on one row. Each glance is away from the taker, so nobody steps.
+test "on any row, each banner is whole, and clear of whoever took the last pass" {
+  set_time_limit(120s)
+  ((column, is_phone), row) = (each(("E", false), ("G", true)), each(1..=7))
+  name = "{column}{row}"
+  taker = square_named(name)
+  tab = opened("own-B{row}tr-{name}sr-B{row}", is_phone)
+  press_moves(tab, "al")
+  expect_score_in_sight(tab, taker)
+
+  tab.visit("/?play=own-A{row}sr-B{row}tr-{name}dr-B{row}")
+  press_moves(tab, "al")
+  expect_clear(tab, banner_saying(tab, "Stolen!"), taker)
+
+  tab.visit("/?play=own-A{row}sr-B{row}tr-{name}tr-{name}")
+  press_moves(tab, "dj al dj al")
+  expect_clear(tab, banner_saying(tab, "Shot clock!"), taker)
+
+  tab.click("Restart")
+  press_moves(tab, "al")
+  _ = banner_saying(tab, "Out of bounds")
+}

@@ -33,6 +33,7 @@ The brief is [SPEC.md](SPEC.md). Where it's silent, these were decided here, or 
 - **An unfinished possession isn't saved,** since it's at most four passes long. A reload, or going to another play, starts it over.
 - **A link opens the play that it names, or the page says that it couldn't.** If its `play` isn't empty and names no play, the first unwon play opens, the address changes to match, and a message over the crowd says so. That's in sight without scrolling, is announced to a screen reader, and goes at the first look, hint or change of play. A reload doesn't bring it back. The page doesn't guess at what was meant, or show the link's text. With no `play`, or an empty one, the first unwon play opens with no message.
 - **A key does one thing, and the same thing on every keyboard.** The sixteen aiming keys, Restart and Hint are the keys that sit where their letters do on a QWERTY keyboard, whatever they type. Only a key whose place the browser doesn't give goes by its letter. Backspace undoes wherever it is. A held key counts once, and none acts under a dialog, or with Shift, Ctrl, Alt or Meta. The whiteboard has keys of its own, which act only on the drawing. Its digits go by place too, and only its arrows repeat.
+- **No banner hides the player who took the last pass,** or the ball in his hands, once it has landed. "He's open!" also leaves the eight squares around him clear, and "Swish!" the hoop. It goes low on the court if he's on rows 1 to 4, and high otherwise. Nobody takes a pass that goes out, so that banner is in the middle.
 - **Waking the sound.** While sound is on, the click, tap or key that throws a pass or runs the play back starts the audio, or wakes it. So does turning the sound on. If the browser refuses, the game goes on in silence, and the next such press tries again. Waking it doesn't bring back a sound that was missed or interrupted.
 - **With the sound off, the page makes no sound.** Turning it off, in this tab or another, also stops a sound that has begun.
 
@@ -70,6 +71,7 @@ These hold for every position and every play. They're proved of the code that wo
 - A pass is taken by the nearest player on its line after everyone has stepped, and goes out only if there's none.
 - A possession has at most four passes, and stops at a turnover or an open shot. It's a score exactly when the shooter has the ball with no defender beside him. It's a steal exactly when a defender took the last pass, out of bounds when nobody was on its line, and out of time when the fourth pass was caught without scoring.
 - Every play, whether set, dealt, drawn or a rematch, can be won in par, which is four passes at most, and never in fewer. That the dealer always finds a pickup game is only tested.
+- The strip of the picture that's picked for a banner is below the hoop, and clear of the row of whoever took the last pass and the rows next to it. That the banner is given his square, and is drawn inside that strip, is only tested.
 - The rules, the solver and the hints never crash by reading outside a list or going off the court.
 
 **Hints and stars**
@@ -101,6 +103,7 @@ These hold for every position and every play. They're proved of the code that wo
 ## What's only tested
 
 - **Looks.** In all 24 set plays, each figure stands on his square and wears the hair, headband or beard of his habit and the emblem of his role. In three plays that's checked after every pass too. The colors are checked in one play, by test/colors.py.
+- **Banners.** Each is whole, and clear of what it has to leave in sight, for a pass that's taken on each row, in a large window and on a phone.
 - **Addresses.** Each set play keeps its number and its name. A pickup address deals the play that it always has, for 52 seeds at each level, and for hard-42 in the page too. A dealt play is five on five.
 - **The whiteboard.** Drawing by mouse, finger and keys, Undo, and that the verdict on the screen is that of the figures that are showing. The game behind it is left as it was. test/whiteboard.py tries a site in a folder, a clipboard that refuses, and the hardest drawings to judge that a search could find, which took about a tenth of a second each on a desktop processor. The verdict is marked as a status, but no screen reader has been tried.
 - **Drawn plays.** Their stars and hints, the list, and the ball in each of the Playbook's pictures. test/filing.py files four at the same moment, from frames that stand in for tabs, and plays in a browser that refuses its database.
@@ -126,7 +129,7 @@ It's all in site/src, and the styles are in site/styles.
 | The rules | court, position, pass, possession |
 | The puzzles | solver, play, hint, playthrough, pickup, diagram, playbook, chapters/ |
 | Drawn plays | drawing, verdict, link |
-| From rules to pictures, words and sounds | point, aim, scene, film, words, soundtrack |
+| From rules to pictures, words and sounds | point, aim, scene, film, banner, words, soundtrack |
 | What's addressed and saved | choice, record, hinted, filing |
 | The state | game, projector, navigation, keys, speaker, whiteboard, drawing_keys, cabinet |
 | The views | app, stage, bench, pads, result, chooser, removal, help, easel, sketch, picture/ |

@@ -1,5 +1,6 @@
 // The picture of the play, and aiming on it with a mouse or a finger.
 import ./aim
+import ./banner
 import ./film
 import ./game { Gesture }
 import ./picture/arena
@@ -36,6 +37,12 @@ fn headline() -> Str? {
     :out_of_bounds => "Out of bounds"
     :out_of_time => "Shot clock!"
   }
+}
+
+// How far down the picture the headline's middle is, in percent.
+fn headline_top() -> F64 {
+  taker = game.possession.passes.last()?.taker.map(who => game.position.players[who].square)
+  (F64(banner.middle(taker)) - arena.top) / arena.height * 100.0
 }
 
 pub fn bring_into_sight() { Window.scroll_into_view("court") }
@@ -110,7 +117,7 @@ pub view Stage() {
       </p>
     }
     if headline() is some(text) {
-      <p class="headline" class.good={game.status == :scored} key={text}>{text}</p>
+      <p class="headline" class.good={game.status == :scored} style.top="{headline_top()}%" key={text}>{text}</p>
     }
   </div>
 }

@@ -10,9 +10,9 @@
   pointer-events: none;
 }
 
-/* A headline fades, so that it doesn't hide what happened. */
+/* A headline fades, so that it doesn't hide what happened. Its size has to stay within the `reach`
+   of banner.stet, which places it. */
 .headline {
-  top: 46%;
   left: 50%;
   padding: 0.05em 0.45em;
   translate: -50% -50%;

@@ -40,6 +40,11 @@ class Tab:
                 assert "error" not in reply, (method, reply)
                 return reply["result"]
 
+    def become_phone(self, width, height):
+        self.send("Emulation.setDeviceMetricsOverride",
+                  width=width, height=height, deviceScaleFactor=1, mobile=True)
+        self.send("Emulation.setTouchEmulationEnabled", enabled=True, maxTouchPoints=5)
+
     def add_to_each_page(self, script):
         self.send("Page.addScriptToEvaluateOnNewDocument", source=script)
 

@@ -1,0 +1,71 @@
+#!/usr/bin/env python3
+"""Checks in Chromium what fingers do on a zoomed page, since a page test's zoom ends with its pinch."""
+import time
+from support.chromium import open_tab
+
+CHOOSE = "Choose where to look, on the court or on the pad."
+
+
+def touch(tab, kind, *fingers):
+    """Each finger is a place on the screen, in the page's pixels."""
+    points = [{"id": number, "x": x, "y": y} for number, (x, y) in enumerate(fingers)]
+    tab.send("Input.dispatchTouchEvent", type=kind, touchPoints=points)
+    time.sleep(0.02)
+
+
+def slide(tab, starts, ends):
+    zoom = view(tab)["scale"]
+    for count in range(1, len(starts) + 1):
+        touch(tab, "touchStart", *starts[:count])
+    for step in range(1, 11):
+        # A finger's way across the glass doesn't change as the page under it is zoomed.
+        ratio = zoom / view(tab)["scale"]
+        touch(tab, "touchMove", *[[(a + (b - a) * step / 10) * ratio for a, b in zip(start, end)]
+                                  for start, end in zip(starts, ends)])
+    touch(tab, "touchEnd")
+    time.sleep(0.4)
+
+
+def view(tab):
+    return tab.run("(({ scale, pageLeft, pageTop }) => ({ scale, pageLeft, pageTop }))(visualViewport)")
+
+
+def square(tab, name, picture="#court"):
+    return tab.run(f"""(floor => [
+      floor.x + floor.width * {"ABCDEFGHI".index(name[0]) + 0.5} / 9 - visualViewport.offsetLeft,
+      floor.y + floor.height * {int(name[1]) - 0.5} / 7 - visualViewport.offsetTop,
+    ])(document.querySelector("{picture} rect[fill='url(#parquet)']").getBoundingClientRect())""")
+
+
+def tap(tab, place):
+    touch(tab, "touchStart", place)
+    touch(tab, "touchEnd")
+    time.sleep(0.4)
+
+
+def pinch(tab, around, start, end):
+    """The two fingers begin and end this far to either side."""
+    x, y = around
+    slide(tab, [(x - start, y), (x + start, y)], [(x - end, y), (x + end, y)])
+
+
+def zoom_and_go_on_playing(tab):
+    tab.visit("/?play=4")
+    pinch(tab, square(tab, "G6"), 40, 80)
+    assert tab.text(".coach") == CHOOSE, tab.text(".coach")
+    zoomed = view(tab)
+    assert zoomed["scale"] > 1.3, zoomed
+
+    tap(tab, square(tab, "H7"))
+    looking = "Looking down. Now pass in any other direction."
+    assert tab.text(".coach") == looking, tab.text(".coach")
+    pinch(tab, square(tab, "G5"), 70, 15)
+    assert view(tab)["scale"] < 1.01, view(tab)
+    assert tab.text(".coach") == looking and tab.text(".clock") == "4 passes left"
+    tap(tab, square(tab, "E3"))
+    tab.wait_until("document.querySelector('.play-by-play').textContent.includes('Caught on E3')")
+
+
+with open_tab() as tab:
+    tab.become_phone(375, 553)
+    zoom_and_go_on_playing(tab)

@@ -8,7 +8,7 @@ After a score, Rematch gives you a second puzzle on the same floor, in which eve
 
 You can also draw up a play of your own on the whiteboard, which is in the Playbook. It says whether the play can be won and in how many ways, and gives you a link to send.
 
-Click or tap the court once to look, and again to pass. You can also use the two pads, or the keys around S to look and those around K to pass. Backspace undoes, R restarts and H gives a hint. These letters, and those on the pads, name places on a QWERTY keyboard.
+Click or tap the court once to look, and again to pass. Two fingers zoom. You can also use the two pads, or the keys around S to look and those around K to pass. Backspace undoes, R restarts and H gives a hint. These letters, and those on the pads, name places on a QWERTY keyboard.
 
 On the whiteboard, choose a square and then a tool: a role, a habit, Give ball, Move or Remove. A player can be dragged too. The arrow keys choose a square, and 1 to 9 press the tools. Enter picks a player up and puts him down, and Escape puts him back. Delete removes him, and Backspace undoes.
 
@@ -33,6 +33,7 @@ The brief is [SPEC.md](SPEC.md). Where it's silent, these were decided here, or 
 - **An unfinished possession isn't saved,** since it's at most four passes long. A reload, or going to another play, starts it over.
 - **A link opens the play that it names, or the page says that it couldn't.** If its `play` isn't empty and names no play, the first unwon play opens, the address changes to match, and a message over the crowd says so. That's in sight without scrolling, is announced to a screen reader, and goes at the first look, hint or change of play. A reload doesn't bring it back. The page doesn't guess at what was meant, or show the link's text. With no `play`, or an empty one, the first unwon play opens with no message.
 - **A key does one thing, and the same thing on every keyboard.** The sixteen aiming keys, Restart and Hint are the keys that sit where their letters do on a QWERTY keyboard, whatever they type. Only a key whose place the browser doesn't give goes by its letter. Backspace undoes wherever it is. A held key counts once, and none acts under a dialog, or with Shift, Ctrl, Alt or Meta. The whiteboard has keys of its own, which act only on the drawing. Its digits go by place too, and only its arrows repeat.
+- **A touch with two or more fingers never changes the possession or the look.** A pinch zooms the page. Once a second finger is anywhere on the screen, none of them looks, throws, cancels a look or drags a player on the whiteboard, until all have lifted. One finger on the court slides to aim, acts when it lifts, and doesn't scroll the page, zoomed or not.
 - **No banner hides the player who took the last pass,** or the ball in his hands, once it has landed. "He's open!" also leaves the eight squares around him clear, and "Swish!" the hoop. It goes low on the court if he's on rows 1 to 4, and high otherwise. Nobody takes a pass that goes out, so that banner is in the middle.
 - **Waking the sound.** While sound is on, the click, tap or key that throws a pass or runs the play back starts the audio, or wakes it. So does turning the sound on. If the browser refuses, the game goes on in silence, and the next such press tries again. Waking it doesn't bring back a sound that was missed or interrupted.
 - **With the sound off, the page makes no sound.** Turning it off, in this tab or another, also stops a sound that has begun.
@@ -110,6 +111,7 @@ These hold for every position and every play. They're proved of the code that wo
 - **Removing a drawn play.** Random runs of bins and answers, repeated presses by finger, mouse and Enter, and another tab changing the list meanwhile. Remove is checked to be clear of the bin in five shapes of window, however the list is scrolled.
 - **Rematches.** Their heading and tip, their hints and stars beside their play's, in one tab and in two, and where Next play goes. Every set play has one. test/rematch.py follows hints through the rematches of hard plays. One is solved as the winning pass lands, which took under a twentieth of a second for those on a desktop processor.
 - **Broken links.** Which addresses get the message, when it goes, and that it's in sight in 80 shapes of window. It's marked as an alert, but no screen reader has been tried.
+- **Fingers.** Two to four of them, landing, sliding and lifting at random over the game and the whiteboard. test/pinch.py zooms the page, and goes on playing.
 - **Keyboards.** test/keys.py sends Chromium 48 keys as QWERTY, French, German, Russian and Dvorak keyboards would, and with Caps Lock on.
 - **Tips.** Each set play's tip is true of every way to score. Three that only teach a rule or suggest a way are held just to the ways that make par. A new or reworded tip fails until it has a check in tips.tests.
 - **Diagrams.** Reading a set play from its drawing.
@@ -131,9 +133,9 @@ It's all in site/src, and the styles are in site/styles.
 | Drawn plays | drawing, verdict, link |
 | From rules to pictures, words and sounds | point, aim, scene, film, banner, words, soundtrack |
 | What's addressed and saved | choice, record, hinted, filing |
-| The state | game, projector, navigation, keys, speaker, whiteboard, drawing_keys, cabinet |
+| The state | game, projector, navigation, keys, fingers, speaker, whiteboard, drawing_keys, cabinet |
 | The views | app, stage, bench, pads, result, chooser, removal, help, easel, sketch, picture/ |
 
 Only the last two rows have vars or views. To add a play, draw it after the last one, since links go by number, and give its tip a check. The page never calls playthrough, which is there for its claims.
 
-The page uses Stet's look, icons, dialog and shortcuts, and the whiteboard uses extra/undo and extra/sortable's dragging. The game leaves out extra/undo, because a possession is already its own history, which the replay needs too. It leaves out toasts and tooltips, because the coach's line and the legend stay in view, and work on a touch screen. A broken link's message isn't a toast either, since on a small phone that hid two rows of the court. Nor are the whiteboard's messages, which would cover its tools. Its squares aren't extra/data_table's grid, which edits rows of records, or widgets/list_keys, which goes along one line. Its players aren't an extra/sortable list, since they have squares and no order. The question before a removal is an AlertDialog and not `dialog.confirm`, which has no place for the play's picture, and could put Remove where the bin was.
+The page uses Stet's look, icons, dialog and shortcuts, and the whiteboard uses extra/undo and extra/sortable's dragging. The game leaves out extra/undo, because a possession is already its own history, which the replay needs too. It leaves out toasts and tooltips, because the coach's line and the legend stay in view, and work on a touch screen. A broken link's message isn't a toast either, since on a small phone that hid two rows of the court. Nor are the whiteboard's messages, which would cover its tools. Its squares aren't extra/data_table's grid, which edits rows of records, or widgets/list_keys, which goes along one line. Its players aren't an extra/sortable list, since they have squares and no order. A pinch is left to the browser, and not to extra/zoomable or extra/gestures, which zoom one picture and take one finger for panning. The question before a removal is an AlertDialog and not `dialog.confirm`, which has no place for the play's picture, and could put Remove where the bin was.

@@ -44,14 +44,14 @@ def tap(tab, place):
 
 
 def pinch(tab, around, start, end):
-    """The two fingers begin and end this far to either side."""
+    """The two fingers begin and end this far to either side. Chromium ignores a gap under 125."""
     x, y = around
     slide(tab, [(x - start, y), (x + start, y)], [(x - end, y), (x + end, y)])
 
 
 def zoom_and_go_on_playing(tab):
     tab.visit("/?play=4")
-    pinch(tab, square(tab, "G6"), 40, 80)
+    pinch(tab, square(tab, "G6"), 40, 100)
     assert tab.text(".coach") == CHOOSE, tab.text(".coach")
     zoomed = view(tab)
     assert zoomed["scale"] > 1.3, zoomed
@@ -59,13 +59,36 @@ def zoom_and_go_on_playing(tab):
     tap(tab, square(tab, "H7"))
     looking = "Looking down. Now pass in any other direction."
     assert tab.text(".coach") == looking, tab.text(".coach")
-    pinch(tab, square(tab, "G5"), 70, 15)
+    pinch(tab, square(tab, "F5"), 85, 15)
     assert view(tab)["scale"] < 1.01, view(tab)
     assert tab.text(".coach") == looking and tab.text(".clock") == "4 passes left"
     tap(tab, square(tab, "E3"))
     tab.wait_until("document.querySelector('.play-by-play').textContent.includes('Caught on E3')")
 
 
+def slide_one_finger_while_zoomed(tab):
+    tab.visit("/?play=4")
+    pinch(tab, square(tab, "G5"), 40, 100)
+    zoomed = view(tab)
+    slide(tab, [square(tab, "H7")], [square(tab, "H3")])
+    assert tab.text(".coach").startswith("Looking up."), tab.text(".coach")
+    assert view(tab) == zoomed and zoomed["scale"] > 1.3
+
+
+def zoom_from_a_player_on_the_whiteboard(tab):
+    tab.visit("/?play=4")
+    for label in ["Playbook", "Draw up a play", "Copy this play"]:
+        tab.run(f"button('{label}').click()")
+    time.sleep(0.4)
+    players = "[...document.querySelectorAll('.squares .taken')].map(it => it.ariaLabel)"
+    before = tab.run(players)
+    slide(tab, *[[square(tab, name, ".sketch") for name in names]
+                 for names in [("D2", "E5"), ("A1", "I7")]])
+    assert view(tab)["scale"] > 1.3 and tab.run(players) == before
+
+
 with open_tab() as tab:
     tab.become_phone(375, 553)
     zoom_and_go_on_playing(tab)
+    slide_one_finger_while_zoomed(tab)
+    zoom_from_a_player_on_the_whiteboard(tab)

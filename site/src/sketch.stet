@@ -3,6 +3,7 @@ import page
 import extra/sortable/dragging
 import ./aim
 import ./court { Square, columns, rows }
+import ./fingers
 import ./picture/arena
 import ./picture/chalk
 import ./picture/figure { Ball, Figure }
@@ -26,6 +27,13 @@ pub view Sketch() {
     on.cancel: whiteboard.put_back(),
   )
 
+  task give_way_to_a_pinch {
+    run while fingers.are_several
+
+    if @drag.is_lifted { whiteboard.put_back() }
+    @drag.stop()
+  }
+
   fn square_pointed_at() -> Square? {
     floor = try page.rect(".squares")
     scale = F64(columns) * cell / floor.width
@@ -42,6 +50,7 @@ pub view Sketch() {
   }
 
   fn press(square: Square, event: PointerEvent) {
+    if fingers.is_one_of_several(event) { return }
     if whiteboard.lifted is none and whiteboard.drawing.player_at(square) is not none {
       @drag.begin(square, event.handle, on_handle: true)
     }

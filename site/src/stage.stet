@@ -2,6 +2,7 @@
 import ./aim
 import ./banner
 import ./film
+import ./fingers
 import ./game { Gesture }
 import ./picture/arena
 import ./picture/chalk
@@ -18,8 +19,10 @@ fn gesture_at(event: PointerEvent) -> Gesture? {
   if game.look is none { :look(direction) } else { :throw(direction) }
 }
 
-fn is_inside(event: PointerEvent) -> Bool {
-  0.0 <= event.x <= event.width and 0.0 <= event.y <= event.height
+// A pointer aims while it's on the picture, unless it's part of a pinch.
+fn is_aim(event: PointerEvent) -> Bool {
+  is_inside = 0.0 <= event.x <= event.width and 0.0 <= event.y <= event.height
+  is_inside and not fingers.is_one_of_several(event)
 }
 
 live is_celebrating = game.status == :scored and match projector.reel {
@@ -54,13 +57,17 @@ pub view Stage() {
   fn press(event: PointerEvent) {
     if event.button != 0 or not game.is_aiming { return }
     @pressed_by = event.id
-    game.hover(gesture_at(event))
+    point(event)
+  }
+
+  fn point(event: PointerEvent) {
+    game.hover(if is_aim(event) { gesture_at(event) } else { none })
   }
 
   fn release(event: PointerEvent) {
     if @pressed_by != event.id { return }
     cancel()
-    if not is_inside(event) { return }
+    if not is_aim(event) { return }
     if gesture_at(event) is some(gesture) { game.make(gesture) } else { game.clear_aim() }
   }
 
@@ -76,7 +83,7 @@ pub view Stage() {
       role="group"
       aria-label="The court"
       on.pointerdown={press(event)}
-      on.pointermove={game.hover(if is_inside(event) { gesture_at(event) } else { none })}
+      on.pointermove={point(event)}
       on.pointerup={release(event)}
       on.pointercancel={cancel()}
       on.pointerleave={game.hover(none)}
@@ -117,7 +124,14 @@ pub view Stage() {
       </p>
     }
     if headline() is some(text) {
-      <p class="headline" class.good={game.status == :scored} style.top="{headline_top()}%" key={text}>{text}</p>
+      <p
+        class="headline"
+        class.good={game.status == :scored}
+        style.top="{headline_top()}%"
+        key={text}
+      >
+        {text}
+      </p>
     }
   </div>
 }

@@ -45,7 +45,7 @@ body { margin: 0; background: var(--night) }
 
 .stage { container-type: inline-size; overflow: hidden; border-radius: 14px }
 .stage > svg { display: block; width: 100%; user-select: none }
-.stage.aiming > svg { cursor: crosshair; touch-action: none }
+.stage.aiming > svg { cursor: crosshair; touch-action: pinch-zoom }
 
 /* In a short window, the court stays in sight while the bench scrolls past it. */
 .stage { position: sticky; top: 0; grid-area: 1 / 1 / 3 / 2; align-self: start }

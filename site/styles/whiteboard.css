@@ -44,7 +44,7 @@
 .app .squares button { flex: 1; min-width: 0; height: auto; min-height: 0; padding: 0; border-radius: 14%; outline: none; touch-action: manipulation }
 .app .squares [aria-selected="true"] { z-index: 1; box-shadow: 0 0 0 0.6cqw var(--look), 0 0 0 calc(0.6cqw + 2px) var(--ink) }
 .app .squares button:focus-visible { outline: 3px solid var(--chalk); outline-offset: calc(0.6cqw + 2px) }
-.app .squares .taken { cursor: grab; touch-action: none }
+.app .squares .taken { cursor: grab; touch-action: pinch-zoom }
 .app .moving .squares button { cursor: grabbing }
 .app .moving [aria-selected="true"] { border: 2px dashed var(--ink) }
 .ghost-figure { opacity: 0.55 }

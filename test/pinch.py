@@ -87,8 +87,29 @@ def zoom_from_a_player_on_the_whiteboard(tab):
     assert view(tab)["scale"] > 1.3 and tab.run(players) == before
 
 
+def ask_about_a_play_while_zoomed(tab):
+    """The page mustn't slide to show the question, or Remove could come under the finger."""
+    tab.visit("/?play=own-H3sr-E6tr-E6")
+    for label in ["Look down", "Pass up-right", "Playbook"]:
+        tab.run(f"button('{label}').click()")
+    the_bin = "document.querySelector('.drawn li > button')"
+    tab.wait_until(the_bin)
+    time.sleep(0.4)
+    pinch(tab, (170, tab.middle_of(the_bin)["y"]), 40, 150)
+    zoomed, at = view(tab), tab.middle_of(the_bin)
+    left, top = tab.run("[visualViewport.offsetLeft, visualViewport.offsetTop]")
+    for _ in range(3):
+        tap(tab, (at["x"] - left, at["y"] - top))
+        assert tab.run("document.activeElement.textContent") == "Keep"
+    assert view(tab) == zoomed and zoomed["scale"] > 2
+    remove = tab.middle_of("button('Remove')")
+    tap(tab, (remove["x"] - left, remove["y"] - top))
+    tab.wait_until(f"!{the_bin}")
+
+
 with open_tab() as tab:
     tab.become_phone(375, 553)
     zoom_and_go_on_playing(tab)
     slide_one_finger_while_zoomed(tab)
     zoom_from_a_player_on_the_whiteboard(tab)
+    ask_about_a_play_while_zoomed(tab)

@@ -43,6 +43,8 @@ pub view Question(bin_id: Str, children: view(), on.keep, on.remove) {
     style.width="{@room.area.width * @room.zoom}px"
     style.height="{@room.area.height * @room.zoom}px"
     style.scale="{1.0 / @room.zoom}"
+    // A stray press outside the card would take the focus from Keep.
+    on.mousedown={if event.target_is_self { event.prevent_default() }}
     on.close={on.keep()}
   >
     <div>

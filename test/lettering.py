@@ -26,10 +26,12 @@ def set_device(tab, width, height, size, font):
     tab.become_phone(width, height)
     tab.send("Page.setFontSizes", fontSizes={"standard": size})
     tab.run(f"""document.documentElement.style.setProperty("--font-heading", "{font}")""")
-    tab.wait_until(f"getComputedStyle(document.documentElement).fontSize == '{size}px'")
+    tab.wait_until(f"""getComputedStyle(document.documentElement).fontSize == '{size}px'
+      && document.documentElement.clientWidth == {width}""")
 
 
-def check_masthead(tab, width, size, case):
+def check_masthead(tab, case):
+    width, _, size, _ = case
     assert tab.text("h1") == "LOOK LEFT, PASS RIGHT", case
     assert not tab.run("isCut(document.querySelector('h1'))"), ("The title is cut off", case)
     lines = tab.run("linesOf(document.querySelector('h1')).map(it => it.toJSON())")
@@ -50,9 +52,62 @@ def show_the_title_whole_on_a_phone(tab):
     for case in [(width, 553, size, font)
                  for width in [360, 320, 412] for size in [16, 20] for font in FONTS[:2]]:
         set_device(tab, *case)
-        check_masthead(tab, case[0], case[2], case)
+        check_masthead(tab, case)
+
+
+# Each screen is a play, the buttons to press in it, and something that then shows.
+SCREENS = [
+    ("7", [], "h1"),
+    ("7", ["Look right", "Pass up-right"], ".celebrating .headline"),
+    ("1", ["Look left", "Pass up-right"], ".headline"),
+    ("1", ["Look down-right", "Pass down"], ".headline"),
+    ("own-A1sr-B1tr-E1tr-E1", ["Look right", "Pass left", "Look left", "Pass right"] * 2, ".headline"),
+    ("7", ["Playbook"], "dialog"),
+    ("7", ["How to play"], "dialog"),
+    ("7", ["Playbook", "Draw up a play"], ".whiteboard"),
+]
+
+# These straddle the changes of layout at both font sizes. A short window narrows the masthead.
+WINDOWS = [(width, 553) for width in [320, 344, 375, 412, 480, 544, 545, 640, 681, 800, 801, 1001]]
+WINDOWS += [(568, 270), (801, 260), (1001, 260), (1280, 800)]
+DEVICES = [(*window, size, font) for size in [16, 18, 20] for font in FONTS for window in WINDOWS]
+
+# A title that's there only for a screen reader isn't counted.
+CUT_LETTERING = """[...document.querySelectorAll("h1, h2, h3, legend, .headline, .turnover p")]
+  .filter(it => it.matches(".headline") || it.checkVisibility({ opacityProperty: true }))
+  .filter(isCut).map(it => it.textContent)"""
+
+
+def show_all_lettering_whole(tab):
+    faults = {}
+    for play, labels, shown in SCREENS:
+        tab.visit(f"/?play={play}")
+        for label in labels:
+            tab.wait_until(f"button('{label}') && document.querySelector('.aiming')")
+            tab.run(f"button('{label}').click()")
+        tab.wait_until(f"document.querySelector('{shown}')")
+        for case in DEVICES:
+            set_device(tab, *case)
+            for words in tab.run(CUT_LETTERING):
+                faults.setdefault(f"{words} is cut off", case)
+            if tab.run("document.documentElement.scrollWidth") > case[0]:
+                faults.setdefault(f"It scrolls sideways, with {shown}", case)
+    assert not faults, faults
+
+
+def keep_the_title_clear_of_its_buttons(tab):
+    tab.visit("/?play=7")
+    for case in DEVICES:
+        set_device(tab, *case)
+        check_masthead(tab, case)
 
 
 with open_tab() as tab:
     tab.add_to_each_page(MEASURE)
+
+    # Then a banner has landed as soon as it shows.
+    tab.send("Emulation.setEmulatedMedia",
+             features=[{"name": "prefers-reduced-motion", "value": "reduce"}])
     show_the_title_whole_on_a_phone(tab)
+    show_all_lettering_whole(tab)
+    keep_the_title_clear_of_its_buttons(tab)

@@ -77,6 +77,8 @@ CUT_LETTERING = """[...document.querySelectorAll("h1, h2, h3, legend, .headline,
   .filter(it => it.matches(".headline") || it.checkVisibility({ opacityProperty: true }))
   .filter(isCut).map(it => it.textContent)"""
 
+SCROLLS_SIDEWAYS = "[...document.querySelectorAll('html, dialog')].some(it => it.scrollWidth > it.clientWidth)"
+
 
 def show_all_lettering_whole(tab):
     faults = {}
@@ -90,7 +92,7 @@ def show_all_lettering_whole(tab):
             set_device(tab, *case)
             for words in tab.run(CUT_LETTERING):
                 faults.setdefault(f"{words} is cut off", case)
-            if tab.run("document.documentElement.scrollWidth") > case[0]:
+            if tab.run(SCROLLS_SIDEWAYS):
                 faults.setdefault(f"It scrolls sideways, with {shown}", case)
     assert not faults, faults
 

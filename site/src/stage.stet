@@ -127,6 +127,7 @@ pub view Stage() {
       <p
         class="headline"
         class.good={game.status == :scored}
+        class.long={game.status == :out_of_bounds}
         style.top="{headline_top()}%"
         key={text}
       >

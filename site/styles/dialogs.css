@@ -53,4 +53,4 @@
 .help { width: 40rem; max-width: calc(100vw - 1rem) }
 .help strong, .help li::marker { color: var(--look) }
 .help ol li { margin-bottom: 0.5rem }
-.help .legend { display: grid; grid-template-columns: 1fr 1fr; margin: 1rem 0 }
+.help .legend { display: grid; grid-template-columns: var(--legend-columns); margin: 1rem 0 }

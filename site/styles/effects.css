@@ -23,6 +23,7 @@
   animation: linger 1.5s both;
 }
 
+.headline.long { font-size: 9cqw }
 .headline.good { color: var(--ink); background: var(--look) }
 .replay-tag { top: 2.5%; left: 2.5%; padding: 0.15em 0.6em; font-size: 4cqw; background: var(--theirs) }
 .confetti { opacity: 0 }

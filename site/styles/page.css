@@ -23,16 +23,18 @@ body { margin: 0; background: var(--night) }
 
 .masthead { display: flex; align-items: center; gap: 0.25rem; height: 3.75rem }
 
+/* The title takes two lines if it has to, and they fit in the masthead's height. */
 .masthead h1 {
   margin: 0 auto 0 0;
   color: var(--throw);
-  font: italic 800 1.9rem/1 var(--font-heading);
+  font: italic 800 1.9rem/0.9 var(--font-heading);
   text-transform: uppercase;
-  white-space: nowrap;
+  text-wrap: balance;
 }
 
 .app button:not(.primary, .danger, .ghost, .plain, .pad *) { border: 1px solid var(--edge); background: #252a4a }
 .app button:not(.primary, .danger, .plain, .pad *, :disabled):hover { background: var(--edge) }
+.masthead button { flex: none }
 .masthead button[aria-pressed] { color: inherit; background: none }
 .masthead h1 span { color: var(--look) }
 
@@ -51,6 +53,8 @@ body { margin: 0; background: var(--night) }
 .stage { position: sticky; top: 0; grid-area: 1 / 1 / 3 / 2; align-self: start }
 
 .legend {
+  /* Where it isn't in a row, it's in two columns, or one if they'd be too narrow for its words. */
+  --legend-columns: repeat(auto-fit, minmax(max(8.5rem, 40%), 1fr));
   grid-column: 1 / -1;
   display: flex;
   flex-wrap: wrap;

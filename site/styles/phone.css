@@ -3,11 +3,15 @@
   .app { --gutters: 1.5rem }
   .masthead, .app > main { padding: 0 0.5rem }
   .masthead { height: 3rem }
-  .masthead h1 { overflow: hidden; padding-right: 0.2em; font-size: clamp(1rem, 5vw, 1.6rem) }
+
+  /* Half of the title fits beside the buttons even in a wide font, when it's about 7em long. */
+  .masthead h1 { padding-right: 0.2em; font-size: min(clamp(1rem, 5vw, 1.6rem), (100vw - 10rem) / 7.2) }
   .masthead button span, .pad kbd, .play-by-play li:not(:has(span)) { display: none }
   .app > main { gap: 0.5rem; padding-bottom: 1.5rem }
   .scoreboard { gap: 0.3rem 0.5rem; padding: 0.5rem 0.75rem }
-  .scoreboard h2 { font-size: 1.3rem }
+
+  /* The longest word in a play's name, at nearly 8em, has to fit beside the clock. */
+  .scoreboard h2 { font-size: min(1.3rem, (100vw - 8rem) / 7.7) }
   .tip { font-size: 0.84rem; line-height: 1.3 }
   .clock { padding: 0.2rem 0 }
   .clock strong { font-size: 1.6rem }
@@ -16,7 +20,7 @@
   .pad button { height: 2.6rem }
   .tools button { padding-inline: 0.25rem }
   .pads, .result, .turnover { min-height: 10.5rem }
-  .legend { display: grid; grid-template-columns: 1fr 1fr }
+  .legend { display: grid; grid-template-columns: var(--legend-columns) }
   .tiles { grid-template-columns: repeat(3, minmax(0, 1fr)) }
 }
 

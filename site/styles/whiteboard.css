@@ -99,8 +99,8 @@
   .easel { grid-template-columns: minmax(0, calc(var(--court-height) * 960 / 780)) var(--tray-width); justify-content: center; gap: 0.25rem var(--padding) }
   .app .easel > header { container-type: inline-size; flex-wrap: nowrap }
 
-  /* The title fits beside the buttons even without a condensed font, when it's about 7em wide. */
-  .app .easel h2 { min-width: 0; overflow: hidden; font-size: clamp(0.9rem, (100cqw - 15.5rem) / 7, 1.3rem); text-overflow: ellipsis }
+  /* The title fits beside the buttons even in a wide font, when it's nearly 8em long. */
+  .app .easel h2 { min-width: 0; overflow: hidden; font-size: clamp(0.8rem, (100cqw - 15.5rem) / 7.7, 1.3rem); text-overflow: ellipsis }
   .edits { order: 0; flex: 1 0 auto; justify-content: end; gap: 0.25rem }
   .edits button { flex: none; min-height: 2.25rem; font-size: 0.8rem }
   .edits svg, .outcome svg, .tray kbd, .key-guide, .sketch :is(.tier, .backboard) { display: none }

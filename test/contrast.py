@@ -1,0 +1,57 @@
+#!/usr/bin/env python3
+"""Checks in Chromium that buttons can be read. Their colors come from the style sheets."""
+from support.chromium import open_tab
+
+# WCAG's contrast ratio of an element's text, against all the backgrounds under it.
+MEASURE = """
+window.contrastOf = element => {
+  document.getAnimations().filter(it => it instanceof CSSTransition).forEach(it => it.finish())
+  const pen = new OffscreenCanvas(1, 1).getContext("2d")
+  const paint = color => {
+    pen.fillStyle = color
+    pen.fillRect(0, 0, 1, 1)
+    const [red, green, blue] = [...pen.getImageData(0, 0, 1, 1).data].map(it => it / 255)
+      .map(it => it <= 0.04045 ? it / 12.92 : ((it + 0.055) / 1.055) ** 2.4)
+    return 0.2126 * red + 0.7152 * green + 0.0722 * blue + 0.05
+  }
+  const layers = it => it ? [...layers(it.parentElement), getComputedStyle(it).backgroundColor] : []
+  const back = layers(element).map(paint).at(-1), front = paint(getComputedStyle(element).color)
+  return Math.max(back, front) / Math.min(back, front)
+}
+"""
+
+FILL_STORAGE = """
+for (let size = 2 ** 22, key = 0; size >= 1; key++)
+  try { localStorage.setItem(key, "x".repeat(size)) } catch { size /= 2 }
+"""
+
+SCORE = ["Look right", "Pass up-right"]
+
+
+def show(tab, mode, play, labels):
+    tab.send("Emulation.setEmulatedMedia", features=[{"name": "prefers-color-scheme", "value": mode}])
+    tab.visit(f"/?play={play}")
+    for label in labels:
+        tab.wait_until(f"button('{label}')")
+        tab.run(f"button('{label}').click()")
+    tab.wait_until("button('Dismiss')")
+
+
+def read_and_dismiss_a_failed_save(tab):
+    tab.become_phone(375, 553)
+    for mode in ["light", "dark"]:
+        for labels in [["Playbook", "Draw up a play", "Shooter"],
+                       SCORE, SCORE + ["Playbook"], SCORE + ["How to play"]]:
+            show(tab, mode, 7, labels)
+            assert "Your changes couldn't be saved on this device." in tab.text("#notices")
+            contrast = tab.run("contrastOf(button('Dismiss'))")
+            assert contrast >= 4.5, (mode, labels, contrast)
+            tab.tap("button('Dismiss')")
+            tab.wait_until("!button('Dismiss')")
+
+
+with open_tab() as tab:
+    tab.add_to_each_page(MEASURE)
+    tab.visit("/")
+    tab.run(FILL_STORAGE)
+    read_and_dismiss_a_failed_save(tab)

@@ -50,8 +50,43 @@ def read_and_dismiss_a_failed_save(tab):
             tab.wait_until("!button('Dismiss')")
 
 
+# Each screen is a play and the buttons to press in it. All of them try to save, so the notice shows.
+SCREENS = [
+    (7, ["Hint"]),
+    (7, SCORE),
+    (1, ["Hint", "Look left", "Pass up-right"]),
+    (7, SCORE + ["Playbook"]),
+    (7, SCORE + ["How to play"]),
+    (7, ["Playbook", "Draw up a play", "Copy this play"]),
+    ("own-H3sr-E6tr-E6", ["Hint", "Look down", "Pass up-right", "Playbook",
+                          "Remove the play with rookie shooter on H3, rookie teammate on E6 with the ball"]),
+]
+
+# Those that can be pressed, and show words or an icon.
+BUTTONS = """[...([...document.querySelectorAll("dialog")].at(-1) ?? document).querySelectorAll("button")]
+  .filter(it => it.hasChildNodes() && !it.matches(":disabled, [aria-disabled=true], .unavailable"))"""
+
+
+def read_every_button(tab):
+    faults = {}
+    for mode in ["light", "dark"]:
+        for play, labels in SCREENS:
+            show(tab, mode, play, labels)
+            tab.wait_until("!document.querySelector('.play-by-play').textContent.includes('…')")
+            names = tab.run(f"(window.found = {BUTTONS}).map(it => it.ariaLabel ?? it.textContent)")
+            assert "Dismiss" in names and len(names) > 1, names
+            for number, name in enumerate(names):
+                for pointer in [{"x": 0, "y": 0}, tab.middle_of(f"found[{number}]")]:
+                    tab.send("Input.dispatchMouseEvent", type="mouseMoved", **pointer)
+                    contrast = tab.run(f"contrastOf(found[{number}])")
+                    if contrast < 4.5:
+                        faults[f"{name}, after {labels[-1]}"] = round(contrast, 1)
+    assert not faults, faults
+
+
 with open_tab() as tab:
     tab.add_to_each_page(MEASURE)
     tab.visit("/")
     tab.run(FILL_STORAGE)
+    read_every_button(tab)
     read_and_dismiss_a_failed_save(tab)

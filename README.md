@@ -36,6 +36,7 @@ The brief is [SPEC.md](SPEC.md). Where it's silent, these were decided here, or 
 - **A touch with two or more fingers never changes the possession or the look.** A pinch zooms the page. Once a second finger is anywhere on the screen, none of them looks, throws, cancels a look or drags a player on the whiteboard, until all have lifted. One finger on the court slides to aim, acts when it lifts, and doesn't scroll the page, zoomed or not.
 - **No banner hides the player who took the last pass,** or the ball in his hands, once it has landed. "He's open!" also leaves the eight squares around him clear, and "Swish!" the hoop. It goes low on the court if he's on rows 1 to 4, and high otherwise. Nobody takes a pass that goes out, so that banner is in the middle.
 - **The game's title is whole** at every width from 320 up, at font sizes from 16 to 20, with or without a condensed font. It takes two lines or shrinks, and the buttons beside it keep their size.
+- **A failed save's notice can be read.** Its Dismiss has a contrast of at least 4.5 to 1, over the game or any dialog, in light and dark mode.
 - **Waking the sound.** While sound is on, the click, tap or key that throws a pass or runs the play back starts the audio, or wakes it. So does turning the sound on. If the browser refuses, the game goes on in silence, and the next such press tries again. Waking it doesn't bring back a sound that was missed or interrupted.
 - **With the sound off, the page makes no sound.** Turning it off, in this tab or another, also stops a sound that has begun.
 
@@ -119,6 +120,7 @@ These hold for every position and every play. They're proved of the code that wo
 - **Stars.** Awarding and saving them, and when a hint is charged and forgotten.
 - **Fitting the window.** The whole court can be seen at once, in 80 shapes of window, and so can the whiteboard's with its verdict. At 375 by 553 its tools and its whole title are in sight too, and after a score so are the game's court and all three buttons. In seven shapes, the game's court is checked to be in sight when a possession ends and when it's run back. No real phone has been tried.
 - **Lettering.** test/lettering.py checks that the title, the headings and the banners aren't cut off, and that nothing scrolls sideways, in 16 shapes of window, at three font sizes and in three fonts.
+- **Contrast.** test/contrast.py measures each button that can be pressed, on seven screens, with the browser's storage full.
 - **The rest of the page.** Aiming by mouse, finger and keys, the previews, the coach's words, the replay, and Undo in the middle of a film. After each event, the tests also check that the possession belongs to the play that's shown.
 - **Sound.** Which sounds go with a pass. test/sound_wakes.py measures Chromium's audio after each kind of press, and stands in for a browser that refuses. test/sound_off.py checks for silence while the sound is off. Nothing checks how they sound, and they were written without being heard.
 

@@ -32,8 +32,9 @@ body { margin: 0; background: var(--night) }
   text-wrap: balance;
 }
 
-.app button:not(.primary, .danger, .ghost, .plain, .pad *) { border: 1px solid var(--edge); background: #252a4a }
-.app button:not(.primary, .danger, .plain, .pad *, :disabled):hover { background: var(--edge) }
+/* Stet's notices are a popover that moves into any open dialog, and has colors of its own. */
+.app button:not(.primary, .danger, .ghost, .plain, .pad *, [popover] *) { border: 1px solid var(--edge); background: #252a4a }
+.app button:not(.primary, .danger, .plain, .pad *, [popover] *, :disabled):hover { background: var(--edge) }
 .masthead button { flex: none }
 .masthead button[aria-pressed] { color: inherit; background: none }
 .masthead h1 span { color: var(--look) }

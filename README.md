@@ -126,6 +126,13 @@ These hold for every position and every play. They're proved of the code that wo
 
 Saved stars, hints, drawn plays and the whiteboard's drawing are checked at run time as they're read. If they can't be read, the page starts without them. A listed play's par is the one that was saved with it, and the play is solved afresh when it's opened.
 
+## Limits
+
+- The numeric keypad doesn't press the whiteboard's tools.
+- A screen reader isn't told who caught a pass, or who will step.
+- In forced colors, the whiteboard's chosen square is hard to see.
+- One unreadable score hides every set play's stars.
+
 ## The code
 
 It's all in site/src, and the styles are in site/styles.

@@ -1,8 +1,8 @@
 // A banner doesn't hide what it announces.
-import test_tabs { BoundingBox, BrowserTab, becomes_true, css, open_tab, wait }
+import test_tabs { BoundingBox, BrowserTab, becomes_true, css, open_tab }
 import ./court { Square }
 import ./helpers { square_named }
-import ./page_helpers { play_by_play }
+import ./page_helpers { play_by_play, press_moves }
 import ./words
 
 with test_tabs
@@ -15,14 +15,6 @@ fn opened(play: Str, is_phone: Bool) -> BrowserTab {
   // Then a banner has landed as soon as it shows.
   tab.set_reduced_motion(true)
   tab
-}
-
-// Each move is the key for its look, and the key for its pass.
-fn press_moves(tab: BrowserTab, moves: Str) {
-  for move in moves.split(' ') {
-    for key in move.chars { tab.press("{key}") }
-    wait(1.3s)
-  }
 }
 
 // Waits for a banner, checks that it's all on the picture, and gives what it covers.

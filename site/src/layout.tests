@@ -1,6 +1,6 @@
 // The court is the game, so it has to be in sight in a window of any shape.
 import test_tabs { BrowserTab, becomes_true, css, open_blank_tab, open_tab, wait }
-import ./page_helpers { apology }
+import ./page_helpers { apology, press_moves }
 import ./playbook
 import ./whiteboard_helpers { button_on, copied_query, open_whiteboard, verdict_on, whiteboard_at }
 
@@ -65,14 +65,6 @@ fn opened_in(width: Int, height: Int) -> BrowserTab {
   tab.resize(width, height)
   tab.set_frame_rate(10)
   tab
-}
-
-// Each move is the key for its look, and the key for its pass.
-fn press_moves(tab: BrowserTab, moves: Str) {
-  for move in moves.split(' ') {
-    for key in move.chars { tab.press("{key}") }
-    wait(1.5s)
-  }
 }
 
 test "however a possession ends, the court is in sight, and Enter is ready for what comes next" {

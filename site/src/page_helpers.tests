@@ -7,6 +7,14 @@ pub fn make_move(tab: BrowserTab, look: Str, throw: Str) {
   wait(1.5s)
 }
 
+// Each move is the key for its look, and the key for its pass.
+pub fn press_moves(tab: BrowserTab, moves: Str) {
+  for move in moves.split(' ') {
+    for key in move.chars { tab.press("{key}") }
+    wait(1.5s)
+  }
+}
+
 pub fn heading(tab: BrowserTab) -> Text { tab.texts(css(".scoreboard > div")).join("") }
 
 pub fn coach(tab: BrowserTab) -> Text { tab.texts(css(".coach")).join("") }

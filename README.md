@@ -110,7 +110,7 @@ These hold for every position and every play. They're proved of the code that wo
 - **Addresses.** Each set play keeps its number and its name. A pickup address deals the play that it always has, for 52 seeds at each level, and for hard-42 in the page too. A dealt play is five on five.
 - **The whiteboard.** Drawing by mouse, finger and keys, Undo, and that the verdict on the screen is that of the figures that are showing. The game behind it is left as it was. test/whiteboard.py tries a site in a folder, a clipboard that refuses, and the hardest drawings to judge that a search could find, which took about a tenth of a second each on a desktop processor. The verdict is marked as a status, but no screen reader has been tried.
 - **Drawn plays.** Their stars and hints, the list, and the ball in each of the Playbook's pictures. test/filing.py files four at the same moment, from frames that stand in for tabs, and plays in a browser that refuses its database.
-- **Removing a drawn play.** Random runs of bins and answers, repeated presses by finger, mouse and Enter, and another tab changing the list meanwhile. Remove is checked to be clear of the bin in five shapes of window, however the list is scrolled, and on a zoomed page by test/pinch.py.
+- **Removing a drawn play.** Random runs of bins and answers, repeated presses by finger, mouse and Enter, and another tab changing the list meanwhile. Remove is checked to be clear of the bin in five shapes of window, as the list is scrolled, and on a zoomed page by test/pinch.py.
 - **Rematches.** Their heading and tip, their hints and stars beside their play's, in one tab and in two, and where Next play goes. Every set play has one. test/rematch.py follows hints through the rematches of hard plays. One is solved as the winning pass lands, which took under a twentieth of a second for those on a desktop processor.
 - **Broken links.** Which addresses get the message, when it goes, and that it's in sight in 80 shapes of window. It's marked as an alert, but no screen reader has been tried.
 - **Fingers.** Two to four of them, landing, sliding and lifting at random over the game and the whiteboard. test/pinch.py zooms the page, and goes on playing.

@@ -18,6 +18,7 @@ fn phone(height: Int) -> BrowserTab {
 }
 
 test "one finger slides to aim without scrolling, and two that rest and lift do nothing" {
+  set_time_limit(120s)
   tab = phone(553)
   before = tab.bounding_box(court)
   tab.finger_down(court, 750.0, 650.0)

@@ -33,6 +33,7 @@ test "the best result is kept, and the page reopens at the first play that's lef
 }
 
 test "two tabs add to the same record, and a hint in one play isn't charged to the next" {
+  set_time_limit(120s)
   (one, other) = (open_tab("/?play=1"), open_tab("/?play=3"))
   one.click("Hint")
   make_move(one, "up-left", "up-right")

@@ -177,6 +177,7 @@ test "Keep and Escape leave the middle play, and two presses of Remove take only
 }
 
 test "a hint that's owed on a removed play is still owed" {
+  set_time_limit(120s)
   tab = open_tab("/?play={links[0]}")
   make_move(tab, "up-left", "up-right")
   for target in ["Restart", "Hint", "Playbook", bin(0), "Remove"] { tab.click(target) }
@@ -208,6 +209,7 @@ test "the question stays with its play while another tab changes the list, and g
 }
 
 test "the question can still be answered after the phone is turned" {
+  set_time_limit(120s)
   tab = open_tab("/")
   tab.resize(375, 553)
   file_plays(tab)

@@ -132,6 +132,7 @@ Saved stars, hints, drawn plays and the whiteboard's drawing are checked at run 
 - A screen reader isn't told who caught a pass, or who will step.
 - In forced colors, the whiteboard's chosen square is hard to see.
 - One unreadable score hides every set play's stars.
+- A second press where Remove was may open the play that's under it, which ends an unfinished possession.
 
 ## The code
 

@@ -1,24 +1,17 @@
 // A banner doesn't hide what it announces.
-import test_tabs { BoundingBox, BrowserTab, becomes_true, css, open_tab }
+import test_tabs { BoundingBox, BrowserTab, becomes_true, css }
 import ./court { Square }
 import ./helpers { square_named }
 import ./page_helpers { play_by_play, press_moves }
+import ./screen_helpers { laptop, open_on, small_window }
 import ./words
 
 with test_tabs
 
-fn opened(play: Str, is_phone: Bool) -> BrowserTab {
-  tab = open_tab("/?play={play}")
-  if is_phone { tab.resize(375, 553) }
-  tab.set_frame_rate(10)
-
-  // Then a banner has landed as soon as it shows.
-  tab.set_reduced_motion(true)
-  tab
-}
-
 // Waits for a banner, checks that it's all on the picture, and gives what it covers.
 fn banner_saying(tab: BrowserTab, text: Str) -> BoundingBox {
+  // With reduced motion, a banner has landed as soon as it shows.
+  tab.set_reduced_motion(true)
   expect becomes_true(6s, () => tab.texts(css(".headline")) == [text])
   (box, picture) = (tab.bounding_box(css(".headline")), tab.bounding_box(css("#court")))
   shadow = 0.012 * picture.width
@@ -57,7 +50,7 @@ fn expect_score_in_sight(tab: BrowserTab, shooter: Square) {
 test "the banners for a score leave the shooter, his room and the hoop in sight" {
   set_time_limit(120s)
   (play, moves, square) = each(("7", "do", "F3"), ("12", "xu x. xu cl", "G4"))
-  tab = opened(play, is_phone: each(false, true))
+  tab = open_on(each(laptop, small_window), "/?play={play}")
   press_moves(tab, moves)
   expect (play_by_play(tab).last() else "").ends_with("Shooter open on {square}")
   expect_score_in_sight(tab, square_named(square))
@@ -66,7 +59,7 @@ test "the banners for a score leave the shooter, his room and the hoop in sight"
 test "the banner for a steal leaves the thief and the ball in sight" {
   set_time_limit(120s)
   (play, moves, square) = each(("12", "qi", "E3"), ("13", "xm", "D7"))
-  tab = opened(play, is_phone: each(false, true))
+  tab = open_on(each(laptop, small_window), "/?play={play}")
   press_moves(tab, moves)
   expect (play_by_play(tab).last() else "").ends_with("Stolen on {square}")
   expect_clear(tab, banner_saying(tab, "Stolen!"), square_named(square))
@@ -75,10 +68,10 @@ test "the banner for a steal leaves the thief and the ball in sight" {
 // Everyone in these plays is on one row. Each glance is away from the taker, so nobody steps.
 test "on any row, each banner is whole, and clear of whoever took the last pass" {
   set_time_limit(120s)
-  ((column, is_phone), row) = (each(("E", false), ("G", true)), each(1..=7))
+  ((column, screen), row) = (each(("E", laptop), ("G", small_window)), each(1..=7))
   name = "{column}{row}"
   taker = square_named(name)
-  tab = opened("own-B{row}tr-{name}sr-B{row}", is_phone)
+  tab = open_on(screen, "/?play=own-B{row}tr-{name}sr-B{row}")
   press_moves(tab, "al")
   expect_score_in_sight(tab, taker)
 

@@ -1,25 +1,17 @@
 // A touch with two or more fingers never changes the possession or the look.
 import random { Rng }
-import test_tabs { BrowserTab, css, open_blank_tab, wait }
+import test_tabs { BrowserTab, css }
 import ./page_helpers { clock, coach, make_move, play_by_play }
+import ./screen_helpers { Screen, open_on, phone }
 import ./whiteboard_helpers { open_whiteboard, pictured }
 
 with test_tabs
 
 const court = css("#court")
 
-fn phone(height: Int) -> BrowserTab {
-  tab = open_blank_tab()
-  tab.add_touch_screen()
-  tab.resize(375, height)
-  tab.set_frame_rate(10)
-  tab.visit("/?play=4")
-  tab
-}
-
 test "one finger slides to aim without scrolling, and two that rest and lift do nothing" {
   set_time_limit(120s)
-  tab = phone(553)
+  tab = open_on(phone, "/?play=4")
   before = tab.bounding_box(court)
   tab.finger_down(court, 750.0, 650.0)
   tab.finger_move(court, 750.0, 250.0)
@@ -64,11 +56,13 @@ fn state_of(tab: BrowserTab) -> (List<Text>, Text, Int, Int) {
   (play_by_play(tab), coach(tab), tab.count(css(".blind")), tab.count(css(".lane.pointed")))
 }
 
-// The window is tall enough to show all the controls without scrolling.
+// This is tall enough to show all the controls without scrolling.
+const tall_phone = Screen { ..phone, height: 1100 }
+
 test "wherever several fingers go, they change nothing, and one finger works afterward" {
   set_time_limit(120s)
   var rng = random.new(each(1, 2))
-  tab = phone(1100)
+  tab = open_on(tall_phone, "/?play=4")
   make_move(tab, "down", "up-left")
   if each(true, false) { tab.tap("Look left") }
   tab.hover(css("h1"))
@@ -88,7 +82,7 @@ test "wherever several fingers go, they change nothing, and one finger works aft
 test "on the whiteboard, several fingers move nobody" {
   set_time_limit(120s)
   var rng = random.new(1)
-  tab = phone(1100)
+  tab = open_on(tall_phone, "/?play=4")
   open_whiteboard(tab)
   tab.click("Copy this play")
   before = pictured(tab)

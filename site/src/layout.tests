@@ -1,26 +1,19 @@
 // The court is the game, so it has to be in sight in a window of any shape.
-import test_tabs { BrowserTab, becomes_true, css, open_blank_tab, open_tab, wait }
+import test_tabs { becomes_true, css, open_blank_tab, open_tab, wait }
 import ./page_helpers { apology, press_moves }
 import ./playbook
+import ./screen_helpers { Screen, is_in_sight, laptop, open_on, phone, small_window }
 import ./whiteboard_helpers { button_on, copied_query, open_whiteboard, verdict_on, whiteboard_at }
 
 with test_tabs
 
-// A pixel is allowed for rounding.
-fn is_in_sight(tab: BrowserTab, target: Str, height: Int) -> Bool {
-  box = tab.bounding_box(target)
-  box.y >= -1.0 and box.y + box.height <= F64(height) + 1.0
-}
-
 test "a phone on its side shows the whole court" {
-  tab = open_tab("/")
-  tab.resize(667, 331)
+  tab = open_on(Screen { width: 667, height: 331 }, "/")
   expect is_in_sight(tab, css("#court"), 331)
 }
 
 test "a phone on its side keeps the court in sight while the pads are used" {
-  tab = open_tab("/")
-  tab.resize(667, 331)
+  tab = open_on(Screen { width: 667, height: 331 }, "/")
   tab.scroll_by(css("#court"), 0.0, 120.0)
   expect is_in_sight(tab, css(".pads"), 331) and is_in_sight(tab, css("#court"), 331)
 }
@@ -46,8 +39,7 @@ test "in any window, all of the court can be seen at once, and is large enough t
 }
 
 test "on a phone, a winning play runs back where it can be seen" {
-  tab = open_tab("/")
-  tab.resize(375, 553)
+  tab = open_on(small_window, "/")
   for (x, y) in [(250.0, 350.0), (750.0, 250.0)] {
     tab.finger_down(css("#court"), x, y)
     tab.finger_up()
@@ -60,13 +52,6 @@ test "on a phone, a winning play runs back where it can be seen" {
 // Phones either way up, a tablet, a small window, and a laptop that's zoomed in.
 const windows = [(320, 454), (390, 664), (568, 270), (844, 340), (700, 700), (800, 600), (911, 416)]
 
-fn opened_in(width: Int, height: Int) -> BrowserTab {
-  tab = open_tab("/?play=1")
-  tab.resize(width, height)
-  tab.set_frame_rate(10)
-  tab
-}
-
 test "however a possession ends, the court is in sight, and Enter is ready for what comes next" {
   set_time_limit(120s)
   (width, height) = windows[each(0..windows.size)]
@@ -76,7 +61,7 @@ test "however a possession ends, the court is in sight, and Enter is ready for w
     ("c,", "Out of bounds", "Take back that pass"),
     ("du a. xu a.", "Shot clock!", "Take back that pass"),
   )
-  tab = opened_in(width, height)
+  tab = open_on(Screen { width, height }, "/?play=1")
   press_moves(tab, moves)
   expect tab.texts(css(".headline")) == [headline]
   expect is_in_sight(tab, css("#court"), height) and tab.is_focused(next)
@@ -84,10 +69,7 @@ test "however a possession ends, the court is in sight, and Enter is ready for w
 
 test "on a phone, a score leaves the court and all three buttons in sight, and Enter goes on" {
   set_time_limit(120s)
-  tab = open_blank_tab()
-  if each(true, false) { tab.add_touch_screen() }
-  tab.resize(375, 553)
-  tab.visit("/?play=7")
+  tab = open_on(each(phone, small_window), "/?play=7")
   press_moves(tab, "do")
   for target in [css("#court"), "Run it back", "Rematch", "Next play"] {
     expect is_in_sight(tab, target, 553)
@@ -100,9 +82,7 @@ test "on a phone, a score leaves the court and all three buttons in sight, and E
 
 test "at any width, the three buttons after a score fit in one row" {
   set_time_limit(120s)
-  tab = open_blank_tab()
-  if each(true, false) { tab.add_touch_screen() }
-  tab.visit("/?play=7")
+  tab = open_on(Screen { ..laptop, has_touch: each(true, false) }, "/?play=7")
   press_moves(tab, "do")
 
   // The icons go between 344 and 345, and again in two columns, at about 684.
@@ -117,7 +97,7 @@ test "at any width, the three buttons after a score fit in one row" {
 test "a play that's run back again can be seen, wherever the page was scrolled to" {
   set_time_limit(120s)
   (width, height) = windows[each(0..windows.size)]
-  tab = opened_in(width, height)
+  tab = open_on(Screen { width, height }, "/?play=1")
   press_moves(tab, "qo")
   wait(5s)
   tab.scroll_by(css("#court"), 0.0, 2000.0)
@@ -127,9 +107,8 @@ test "a play that's run back again can be seen, wherever the page was scrolled t
 }
 
 test "on a phone, a link with a full stop says that it's broken, until the first look" {
-  tab = open_blank_tab()
+  tab = open_on(small_window, "/")
   tab.store(:local, "record", `{"best":{"Look Left, Pass Right":3,"Friendly Fire":1}}`)
-  tab.resize(375, 553)
   tab.visit("/?play=hard-42.")
   expect tab.address() == "/?play=3" and tab.has_text(css(".eyebrow"), "Play 3 of 24")
   expect apology(tab) == "That link doesn't lead to a play, so here's play 3 instead."
@@ -165,10 +144,7 @@ test "in any window, a broken link's message is in sight, and nothing moves when
 
 test "on a phone, a play can be drawn and sent by taps, with the whole whiteboard in sight" {
   set_time_limit(120s)
-  tab = open_blank_tab()
-  tab.add_touch_screen()
-  tab.resize(375, 553)
-  tab.visit("/")
+  tab = open_on(phone, "/")
   steps: List<(List<Text>, Text)> = [
     (["Playbook", "Draw up a play"], "Add a shooter."),
     ([button_on("H3"), "Shooter"], "Give someone the ball."),
@@ -207,9 +183,7 @@ test "in any window, the whiteboard's court and verdict are in sight, and each s
 // A touch screen has a wider Close button, which leaves the title less room.
 test "on a phone, the whiteboard's title is whole, and its court, verdict and tools are in sight" {
   set_time_limit(120s)
-  tab = open_blank_tab()
-  tab.add_touch_screen()
-  tab.visit("/")
+  tab = open_on(phone, "/")
   open_whiteboard(tab)
   for (width, height) in [(375, 553), (369, 553), (390, 664), (412, 732), (430, 740)] {
     tab.resize(width, height)

@@ -1,21 +1,17 @@
 // A drawn play leaves the Playbook only when Remove is pressed for that very play.
 import random
-import test_tabs { BoundingBox, BrowserTab, css, open_blank_tab, open_tab, wait }
+import test_tabs { BoundingBox, BrowserTab, css, open_tab, wait }
 import ./page_helpers { make_move, playbook_of }
+import ./screen_helpers {
+  Screen, is_box_in_sight, is_in_sight, laptop, open_on, phone, small_window,
+}
 
 with test_tabs
 
 // These are newest first, as they're listed. Only their players' habits tell them apart.
 const links = ["own-H3sv-F5dv-E6tr-E6", "own-H3sv-F5dv-E6tv-E6", "own-H3sr-F5dr-E6tr-E6"]
 
-fn with_three_plays(is_phone: Bool) -> BrowserTab {
-  tab = open_blank_tab()
-  tab.set_frame_rate(10)
-  if is_phone {
-    tab.add_touch_screen()
-    tab.resize(375, 553)
-  }
-
+fn win_three_plays(tab: BrowserTab) {
   for link in reverse links {
     tab.visit("/?play={link}")
     make_move(tab, "up-left", "up-right")
@@ -23,7 +19,6 @@ fn with_three_plays(is_phone: Bool) -> BrowserTab {
 
   tab.click("Playbook")
   wait(500ms)
-  tab
 }
 
 fn bin(place: Int) -> Text { css(".drawn li:nth-child({place + 1}) > button") }
@@ -53,7 +48,8 @@ fn expect_saved(tab: BrowserTab, kept: [Str]) {
 test "five presses where a bin is remove nothing" {
   set_time_limit(120s)
   (way, place) = (each("finger", "mouse", "enter"), each(0..3))
-  tab = with_three_plays(is_phone: way == "finger")
+  tab = open_on(if way == "finger" { phone } else { laptop }, "/")
+  win_three_plays(tab)
   spot = tab.bounding_box(bin(place))
   if way == "enter" { tab.focus(bin(place)) }
   for _ in 0..5 {
@@ -128,23 +124,19 @@ fn with_slack(box: BoundingBox) -> BoundingBox {
 test "in any window, wherever a bin is scrolled to, Remove is in sight and well clear of it" {
   set_time_limit(120s)
   (width, height) = each((320, 454), (375, 553), (568, 270), (844, 340), (1280, 800))
-  tab = open_blank_tab()
-  tab.add_touch_screen()
-  tab.resize(width, height)
-  tab.visit("/")
+  tab = open_on(Screen { width, height, has_touch: true }, "/")
   file_plays(tab)
   var asked = 0
   for turn in 0..24 {
     tab.scroll_by(css(".chooser"), 0.0, 25.0)
     in_sight = tab.bounding_boxes(css(".drawn li > button"))
-      .filter(box => box.y > 0.0 and box.y + box.height < F64(height))
+      .filter(box => is_box_in_sight(box, height, rounding: 0.0))
     if in_sight.is_empty() { continue }
     spot = in_sight[turn % in_sight.size]
     press_spot(tab, spot, by_finger: true)
     expect not tab.bounding_box("Remove").overlaps(with_slack(spot))
     for target in [css("h2", text: question), "Keep", "Remove"] {
-      box = tab.bounding_box(target)
-      expect box.y >= 0.0 and box.y + box.height <= F64(height)
+      expect is_in_sight(tab, target, height, rounding: 0.0)
     }
 
     tab.press("escape")
@@ -156,8 +148,9 @@ test "in any window, wherever a bin is scrolled to, Remove is in sight and well 
 
 test "Keep and Escape leave the middle play, and two presses of Remove take only that one" {
   set_time_limit(120s)
-  is_phone = each(true, false)
-  tab = with_three_plays(is_phone)
+  screen = each(phone, laptop)
+  tab = open_on(screen, "/")
+  win_three_plays(tab)
   for answer in ["Keep", "escape"] {
     tab.click(bin(1))
     expect tab.is_visible(question) and tab.is_focused("Keep")
@@ -170,9 +163,9 @@ test "Keep and Escape leave the middle play, and two presses of Remove take only
 
   tab.click(bin(1))
   spot = tab.bounding_box("Remove")
-  press_spot(tab, spot, is_phone)
+  press_spot(tab, spot, by_finger: screen.has_touch)
   expect tab.is_focused(css(".drawn"))
-  press_spot(tab, spot, is_phone)
+  press_spot(tab, spot, by_finger: screen.has_touch)
   expect_saved(tab, [links[0], links[2]])
 }
 
@@ -210,12 +203,10 @@ test "the question stays with its play while another tab changes the list, and g
 
 test "the question can still be answered after the phone is turned" {
   set_time_limit(120s)
-  tab = open_tab("/")
-  tab.resize(375, 553)
+  tab = open_on(small_window, "/")
   file_plays(tab)
   tab.click(bin(0))
   tab.resize(667, 331)
   wait(500ms)
-  keep = tab.bounding_box("Keep")
-  expect keep.y >= 0.0 and keep.y + keep.height <= 331.0
+  expect is_in_sight(tab, "Keep", 331, rounding: 0.0)
 }

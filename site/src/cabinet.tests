@@ -1,12 +1,10 @@
-import test_tabs { BrowserTab, css, open_blank_tab, open_tab, wait }
-import ./page_helpers { make_move, playbook_of }
+import test_tabs { BrowserTab, css, open_blank_tab, open_tab }
+import ./page_helpers { awards, make_move, playbook_of }
 import ./whiteboard_helpers {
   button_on, open_whiteboard, pictured, verdict_on, whiteboard_at, work_on,
 }
 
 with test_tabs
-
-fn awards(tab: BrowserTab) -> Int { tab.count(css(".result .earned")) }
 
 fn draw_two_on_none(tab: BrowserTab) {
   tab.click("Clear")
@@ -37,7 +35,7 @@ test "a drawn play is filed with its own stars, which aren't among the 72" {
   make_move(tab, "down-right", "up-right")
   make_move(tab, "up-right", "down-left")
   make_move(tab, "down", "up-right")
-  expect awards(tab) == 3
+  expect awards(tab) == ["Scored", "Made par", "No hints"]
   expect playbook_of(tab) == ["?play=own-H3sr-H4ds-E6tr-H3 Par 4 ★★★", "0 of 72 stars"]
   tab.click("Next play")
   expect tab.address() == "/?play=1"
@@ -53,10 +51,10 @@ test "a copy of a set play has its own hints and stars, and isn't filed until it
   tab.click("Hint")
   tab.visit("/?play=1")
   make_move(tab, "up-left", "up-right")
-  expect awards(tab) == 3
+  expect awards(tab) == ["Scored", "Made par", "No hints"]
   tab.visit("/{copy_of_first}")
   make_move(tab, "up-left", "up-right")
-  expect awards(tab) == 2
+  expect awards(tab) == ["Scored", "Made par"]
   expect playbook_of(tab) == ["{copy_of_first} Par 1 ★★☆", "3 of 72 stars"]
 }
 
@@ -71,7 +69,7 @@ test "drawn plays don't share hints, and each keeps its place and its best stars
   expect tab.attribute(css(".tile[aria-current]"), "href") == copy_of_first
   tab.click(css(".drawn li:last-child a"))
   make_move(tab, "down", "up-right")
-  expect awards(tab) == 2
+  expect awards(tab) == ["Scored", "Made par"]
   open_whiteboard(tab)
   tab.click("Copy this play")
   tab.click("Play it")

@@ -1,5 +1,5 @@
 import test_tabs { BrowserTab, css, open_tab }
-import ./page_helpers { clock, coach, make_move, play_by_play }
+import ./page_helpers { awards, make_move }
 import ./whiteboard_helpers {
   button_on, copied_query, notice, open_whiteboard, pictured, press_keys, verdict_on, whiteboard_at,
 }
@@ -63,7 +63,7 @@ test "nothing on the whiteboard moves the possession, or charges it a hint" {
     make_move(tab, look, throw)
   }
 
-  expect tab.texts(css(".result .earned")) == ["Scored", "Made par", "No hints"]
+  expect awards(tab) == ["Scored", "Made par", "No hints"]
 }
 
 test "a play can be drawn and sent by keyboard alone" {

@@ -1,5 +1,7 @@
 import test_tabs { css, open_tab, wait }
-import ./page_helpers { apology, clock, heading, make_move, place_of, play_by_play }
+import ./page_helpers {
+  apology, awards, clock, heading, make_move, place_of, play_by_play, play_solution, play_spelled,
+}
 
 with test_tabs
 
@@ -159,7 +161,7 @@ test "a pickup address that has been shared opens the play that it always has" {
 
 test "a pickup game leads on to another at the same level" {
   tab = open_tab("/?play=easy-42")
-  for move in pickup.deal(42, :easy).solution { make_move(tab, move.look.label, move.throw.label) }
+  play_solution(tab, play_spelled("easy-42"))
   tab.click("Next play")
   expect tab.address().starts_with("/?play=easy-") and tab.address() != "/?play=easy-42"
   expect heading(tab).starts_with("Easy pickup game · Par 2") and clock(tab) == "4 passes left"
@@ -176,7 +178,7 @@ test "a drawn play's link opens it, and it leads on to the first unwon set play"
   expect place_of(tab, "sophomore teammate on E6") == "translate(450.0 550.0)"
   expect tab.count(css("[aria-label='The ball, on E6']")) == 1
   make_move(tab, "up", "up-right")
-  expect tab.texts(css(".result .earned")) == ["Scored", "Made par", "No hints"]
+  expect awards(tab) == ["Scored", "Made par", "No hints"]
   tab.click("Next play")
   expect tab.address() == "/?play=2"
 }

@@ -1,11 +1,28 @@
 // What the page tests share.
 import test_tabs { BrowserTab, css, role, wait }
+import ./choice
+import ./pass { Move }
+import ./play { Play }
 
 pub fn make_move(tab: BrowserTab, look: Str, throw: Str) {
   tab.click("Look {look}")
   tab.click("Pass {throw}")
   wait(1.5s)
 }
+
+// The play that `?play=` opens with this spelling.
+pub fn play_spelled(spelling: Str) -> Play {
+  (choice.parse(spelling) else panic("it names a play")).entry().play
+}
+
+pub fn play_solution(tab: BrowserTab, play: Play, after_each: fn(Move) = ignore_move) {
+  for move in play.solution {
+    make_move(tab, move.look.label, move.throw.label)
+    after_each(move)
+  }
+}
+
+pub fn ignore_move(_move: Move) {}
 
 // Each move is the key for its look, and the key for its pass.
 pub fn press_moves(tab: BrowserTab, moves: Str) {
@@ -26,6 +43,7 @@ pub fn clock(tab: BrowserTab) -> Text { tab.texts(css(".clock")).join("") }
 
 pub fn play_by_play(tab: BrowserTab) -> List<Text> { tab.texts(css(".play-by-play li:has(span)")) }
 
+// The stars that a score earned, by their labels.
 pub fn awards(tab: BrowserTab) -> List<Text> { tab.texts(css(".result .earned")) }
 
 // How many stars the Playbook says have been won.

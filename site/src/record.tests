@@ -1,6 +1,5 @@
 import test_tabs { BrowserTab, css, open_blank_tab, open_tab, wait }
-import ./page_helpers { awards, coach, make_move, total }
-import ./pickup { Level }
+import ./page_helpers { awards, coach, make_move, play_solution, play_spelled, total }
 
 with test_tabs
 
@@ -112,18 +111,18 @@ test "a hint that can't be saved still costs its star after a visit to another p
   expect awards(tab) == ["Scored", "Made par"]
 }
 
-fn win_pickup(tab: BrowserTab, level: Level) {
-  tab.visit("/?play={level.name}-42")
-  for move in pickup.deal(42, level).solution { make_move(tab, move.look.label, move.throw.label) }
+fn visit_and_win(tab: BrowserTab, spelling: Str) {
+  tab.visit("/?play={spelling}")
+  play_solution(tab, play_spelled(spelling))
 }
 
 test "a pickup game remembers its own hint, and adds nothing to the record" {
   set_time_limit(120s)
   tab = open_tab("/?play=easy-42")
   tab.click("Hint")
-  win_pickup(tab, :medium)
+  visit_and_win(tab, "medium-42")
   expect awards(tab) == ["Scored", "Made par", "No hints"]
-  win_pickup(tab, :easy)
+  visit_and_win(tab, "easy-42")
   expect awards(tab) == ["Scored", "Made par"] and tab.stored(:local, "record") is none
 }
 

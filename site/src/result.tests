@@ -1,7 +1,8 @@
 // What's offered after a score, and above all the rematch.
 import test_tabs { BrowserTab, becomes_true, css, open_tab, wait }
-import ./choice
-import ./page_helpers { awards, clock, heading, make_move, place_of, play_by_play, total }
+import ./page_helpers {
+  awards, clock, heading, make_move, place_of, play_by_play, play_solution, play_spelled, total,
+}
 import ./whiteboard_helpers { copied_query, open_whiteboard }
 
 with test_tabs
@@ -97,9 +98,8 @@ test "a drawn play's rematch isn't filed, and copies to the whiteboard as vetera
 
 test "a rematch that couldn't be won isn't offered" {
   set_time_limit(120s)
-  address = each("hard-2", "own-D1sr-D2dr-I7tr-I7")
-  play = (choice.parse(address) else panic("it names a play")).entry().play
-  tab = open_tab("/?play={address}")
-  for move in play.solution { make_move(tab, move.look.label, move.throw.label) }
+  spelling = each("hard-2", "own-D1sr-D2dr-I7tr-I7")
+  tab = open_tab("/?play={spelling}")
+  play_solution(tab, play_spelled(spelling))
   expect offers(tab) == ["Run it back", "Next play"] and tab.is_focused("Next play")
 }

@@ -1,8 +1,7 @@
 // A player's step follows his displayed habit, so each figure has to look like what he is. These
 // tests read the shapes, and test/colors.py reads the colors that the styles give them.
 import test_tabs { BrowserTab, css, open_tab }
-import ../choice
-import ../page_helpers { make_move }
+import ../page_helpers { play_solution, play_spelled }
 import ../playbook
 import ../position { Player, Position }
 import ../possession { Possession }
@@ -69,15 +68,14 @@ test "in every set play, each figure wears the look of his own habit and team" {
 // These plays are full of sophomores, who change their look as they learn.
 test "each figure's look keeps up with his habit after every pass, and after a restart" {
   set_time_limit(120s)
-  address = each("16", "21", "hard-42")
-  play = (choice.parse(address) else panic("it names a play")).entry().play
-  tab = open_tab("/?play={address}")
+  spelling = each("16", "21", "hard-42")
+  play = play_spelled(spelling)
+  tab = open_tab("/?play={spelling}")
   var possession = Possession(play.start)
-  for move in play.solution {
-    make_move(tab, move.look.label, move.throw.label)
+  play_solution(tab, play, after_each: move => {
     expect possession.make(move)
     expect_court(tab, possession.position() else panic("a solution keeps the ball"))
-  }
+  })
 
   tab.click("Restart")
   expect_court(tab, play.start)

@@ -1,5 +1,5 @@
 import test_tabs { BrowserTab, css, open_blank_tab, open_tab, wait }
-import ./page_helpers { awards, coach, make_move, play_solution, play_spelled, total }
+import ./page_helpers { awards, make_move, play_solution, play_spelled, total }
 
 with test_tabs
 
@@ -124,39 +124,6 @@ test "a pickup game remembers its own hint, and adds nothing to the record" {
   expect awards(tab) == ["Scored", "Made par", "No hints"]
   visit_and_win(tab, "easy-42")
   expect awards(tab) == ["Scored", "Made par"] and tab.stored(:local, "record") is none
-}
-
-test "a rematch's hint is its own, and its play keeps its stars" {
-  set_time_limit(120s)
-  tab = open_tab("/?play=rematch-2")
-  tab.click("Hint")
-  expect coach(tab).starts_with("Try looking right.")
-  tab.visit("/?play=2")
-  make_move(tab, "up", "up-right")
-  expect awards(tab) == ["Scored", "Made par", "No hints"]
-  tab.click("Rematch")
-  make_move(tab, "right", "up-right")
-  expect awards(tab) == ["Scored", "Made par"] and tab.is_visible("Took a hint")
-  expect total(tab) == "3 of 72 stars"
-}
-
-test "a score in a rematch neither pays for its play's hint nor adds to its stars" {
-  set_time_limit(120s)
-  (own, look, again) = each(("2", "up", "right"), ("own-H3sr-F5dr-E6tr-E6", "up-left", "up-left"))
-  (one, other) = (open_tab("/?play={own}"), open_tab("/?play=rematch-{own}"))
-  one.click("Hint")
-  make_move(other, again, "up-right")
-  expect awards(other) == ["Scored", "Made par", "No hints"]
-  one.reload()
-  make_move(one, look, "up-right")
-  expect awards(one) == ["Scored", "Made par"]
-
-  // The hint went on counting in this tab, but it doesn't follow him into the rematch.
-  one.click("Rematch")
-  make_move(one, again, "up-right")
-  expect awards(one) == ["Scored", "Made par", "No hints"]
-  one.click("Playbook")
-  expect one.texts(css(".tile .stars")) == ["★★☆"]
 }
 
 test "asking for a hint that isn't given costs nothing" {

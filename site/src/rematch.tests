@@ -1,7 +1,8 @@
-// What's offered after a score, and above all the rematch.
+// Rematches in the page: when one is offered, its address, its hints and its stars.
 import test_tabs { BrowserTab, becomes_true, css, open_tab, wait }
 import ./page_helpers {
-  awards, clock, heading, make_move, place_of, play_by_play, play_solution, play_spelled, total,
+  apology, awards, clock, coach, heading, make_move, place_of, play_by_play, play_solution,
+  play_spelled, total,
 }
 import ./whiteboard_helpers { copied_query, open_whiteboard }
 
@@ -102,4 +103,84 @@ test "a rematch that couldn't be won isn't offered" {
   tab = open_tab("/?play={spelling}")
   play_solution(tab, play_spelled(spelling))
   expect offers(tab) == ["Run it back", "Next play"] and tab.is_focused("Next play")
+}
+
+test "a friend can open a rematch without winning its play, and its stars aren't kept" {
+  set_time_limit(120s)
+  tab = open_tab("/?play=rematch-24")
+  expect heading(tab) == "Rematch · Par 3 Game Seven" and apology(tab) == ""
+  expect tab.count(css("#court .figure")) == 10 and tab.count(css("#court .beard")) == 10
+  for (role, squares) in [
+    ("shooter", "G6"), ("teammate", "B1 B4 I4 I7"), ("defender", "A1 C4 H4 H6 H7"),
+  ] {
+    for square in squares.words() {
+      expect place_of(tab, "veteran {role} on {square}") is not none
+    }
+  }
+
+  expect tab.count(css("[aria-label='The ball, on B4']")) == 1
+  make_move(tab, "down-right", "up")
+  expect play_by_play(tab) == ["Look ↘ Pass ↑ Stolen on B3"]
+  tab.click("Take back that pass")
+  make_move(tab, "right", "up")
+  make_move(tab, "left", "down")
+  make_move(tab, "up-right", "down-right")
+  expect play_by_play(tab)[2] == "Look ↗ Pass ↘ Shooter open on E7"
+  expect awards(tab) == ["Scored", "Made par", "No hints"] and total(tab) == "0 of 72 stars"
+  tab.click("Playbook")
+  expect tab.count(css(".tile")) == 24 and tab.count(css(".tile[aria-current], .stars")) == 0
+  tab.click("Close")
+  tab.click("Next play")
+  expect heading(tab).starts_with("Hard pickup game · Par 4") and clock(tab) == "4 passes left"
+}
+
+test "a link to a rematch that doesn't exist is broken" {
+  link = each(
+    "rematch",
+    "rematch-",
+    "rematch-25",
+    "Rematch-7",
+    "rematch-7.",
+    "rematch-rematch-7",
+    "rematch-own-H3sv-F5dv-E6tv-E6",  // They all began as veterans.
+    "rematch-hard-2",                 // Veterans couldn't win this, or the next.
+    "rematch-own-D1sr-D2dr-I7tr-I7",
+    "rematch-own-H3sr-H4dr-E6tr-E6",  // Veterans could win this, but it's no play.
+  )
+  tab = open_tab("/?play={link}")
+  expect tab.address() == "/?play=1" and heading(tab).starts_with("Play 1 of 24")
+  expect apology(tab) == "That link doesn't lead to a play, so here's play 1 instead."
+}
+
+test "a rematch's hint is its own, and its play keeps its stars" {
+  set_time_limit(120s)
+  tab = open_tab("/?play=rematch-2")
+  tab.click("Hint")
+  expect coach(tab).starts_with("Try looking right.")
+  tab.visit("/?play=2")
+  make_move(tab, "up", "up-right")
+  expect awards(tab) == ["Scored", "Made par", "No hints"]
+  tab.click("Rematch")
+  make_move(tab, "right", "up-right")
+  expect awards(tab) == ["Scored", "Made par"] and tab.is_visible("Took a hint")
+  expect total(tab) == "3 of 72 stars"
+}
+
+test "a score in a rematch neither pays for its play's hint nor adds to its stars" {
+  set_time_limit(120s)
+  (own, look, again) = each(("2", "up", "right"), ("own-H3sr-F5dr-E6tr-E6", "up-left", "up-left"))
+  (one, other) = (open_tab("/?play={own}"), open_tab("/?play=rematch-{own}"))
+  one.click("Hint")
+  make_move(other, again, "up-right")
+  expect awards(other) == ["Scored", "Made par", "No hints"]
+  one.reload()
+  make_move(one, look, "up-right")
+  expect awards(one) == ["Scored", "Made par"]
+
+  // The hint went on counting in this tab, but it doesn't follow him into the rematch.
+  one.click("Rematch")
+  make_move(one, again, "up-right")
+  expect awards(one) == ["Scored", "Made par", "No hints"]
+  one.click("Playbook")
+  expect one.texts(css(".tile .stars")) == ["★★☆"]
 }

@@ -26,10 +26,6 @@ test "going on in the middle of a replay starts the next play afresh" {
   expect place_of(tab, "rookie shooter on F4") == "translate(550.0 350.0)"
 }
 
-test "an address that names no play opens the first" {
-  expect heading(open_tab("/?play=99")) == "Play 1 of 24 · Par 1 Look Left, Pass Right"
-}
-
 const sent_to_first = "That link doesn't lead to a play, so here's play 1 instead."
 
 test "a link opens the play that it names, or the page says that it couldn't" {
@@ -55,7 +51,8 @@ test "whatever a link holds, the page never changes it without saying so" (bytes
 }
 
 test "a broken link is owned up to once, and its text isn't shown" {
-  tab = open_tab("/?play={each("25", "0", "%3Cb%3E", "%00")}")
+  tab = open_tab("/?play={each("25", "99", "0", "%3Cb%3E", "%00")}")
+  expect heading(tab) == "Play 1 of 24 · Par 1 Look Left, Pass Right"
   expect tab.address() == "/?play=1" and apology(tab) == sent_to_first
   others = tab.screen().lines().filter(line => line != sent_to_first)
   tab.reload()
@@ -115,15 +112,6 @@ test "a pickup game's address gives a friend the same play" {
   expect tab.count(css("#court .figure")) == 10
   ball = css("#court .ball")
   expect friend.attribute(ball, "transform") == tab.attribute(ball, "transform")
-}
-
-test "a sophomore who has been fooled is drawn as a veteran, until that's undone" {
-  tab = open_tab("/?play=13")
-  make_move(tab, "left", "up-left")
-  expect place_of(tab, "veteran defender on C6") == "translate(250.0 550.0)"
-  expect tab.count(css("#court .headband")) == 0 and tab.count(css("#court .beard")) == 2
-  tab.click("Undo")
-  expect tab.count(css("#court .headband")) == 2 and tab.count(css("#court .beard")) == 0
 }
 
 test "the last play is won at the buzzer, and leads on to a pickup game" {

@@ -1,7 +1,7 @@
 // A player's step follows his displayed habit, so each figure has to look like what he is. These
 // tests read the shapes, and test/colors.py reads the colors that the styles give them.
 import test_tabs { BrowserTab, css, open_tab }
-import ../page_helpers { play_solution, play_spelled }
+import ../page_helpers { make_move, place_of, play_solution, play_spelled }
 import ../playbook
 import ../position { Player, Position }
 import ../possession { Possession }
@@ -79,6 +79,15 @@ test "each figure's look keeps up with his habit after every pass, and after a r
 
   tab.click("Restart")
   expect_court(tab, play.start)
+}
+
+test "a sophomore who has been fooled is drawn as a veteran, until that's undone" {
+  tab = open_tab("/?play=13")
+  make_move(tab, "left", "up-left")
+  expect place_of(tab, "veteran defender on C6") == "translate(250.0 550.0)"
+  expect tab.count(css("#court .headband")) == 0 and tab.count(css("#court .beard")) == 2
+  tab.click("Undo")
+  expect tab.count(css("#court .headband")) == 2 and tab.count(css("#court .beard")) == 0
 }
 
 test "the legend shows each look beside its own name" {

@@ -57,6 +57,21 @@ test "a teammate who's fooled out of the lane lets the ball go out" {
   expect tab.count(css(".headline", text: "Out of bounds")) == 1
 }
 
+test "the coach calls a thief what he was before the glance, though he's drawn as he is now" {
+  tab = open_tab("/?play=13")
+  make_move(tab, "down", "down-left")
+  expect coach(tab) == "The sophomore stepped into the lane."
+  expect place_of(tab, "veteran defender on D7") == "translate(350.0 650.0)"
+  expect tab.count(css("#court [aria-label='veteran defender on D7'] .beard")) == 1
+}
+
+test "a shooter who's fooled out of the lane is named by the coach" {
+  tab = open_tab("/?play=own-H3sr-E6tr-E6")
+  make_move(tab, "up", "up-right")
+  expect play_by_play(tab) == ["Look ↑ Pass ↗ Out of bounds"]
+  expect coach(tab) == "Your own shooter saw the glance, and left the lane."
+}
+
 test "Undo takes back a look before it takes back a pass" {
   tab = open_tab("/")
   make_move(tab, "right", "up-left")

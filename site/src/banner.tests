@@ -87,3 +87,17 @@ test "on any row, each banner is whole, and clear of whoever took the last pass"
   press_moves(tab, "al")
   _ = banner_saying(tab, "Out of bounds")
 }
+
+test "a banner is low for a taker on row 4, high for row 5, and in the middle for nobody" {
+  set_time_limit(120s)
+  (spelling, moves, text, percent) = each(
+    ("own-B4tr-E4sr-B4", "al", "He's open!", 86.0),
+    ("own-B5tr-E5sr-B5", "al", "He's open!", 32.0),
+    ("own-B4tr-E4sr-B4", "ai", "Out of bounds", 46.0),
+  )
+  tab = open_on(each(laptop, small_window), "/?play={spelling}")
+  press_moves(tab, moves)
+  _ = banner_saying(tab, text)
+  (box, picture) = (tab.bounding_box(css(".headline")), tab.bounding_box(css("#court")))
+  expect ((box.y + box.height / 2.0 - picture.y) / picture.height * 100.0).round() == percent
+}

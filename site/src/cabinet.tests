@@ -1,5 +1,5 @@
 import test_tabs { BrowserTab, css, open_blank_tab, open_tab }
-import ./page_helpers { awards, make_move, playbook_of }
+import ./page_helpers { awards, clock, make_move, play_by_play, playbook_of, score_card }
 import ./whiteboard_helpers {
   button_on, open_whiteboard, pictured, verdict_on, whiteboard_at, work_on,
 }
@@ -75,6 +75,34 @@ test "drawn plays don't share hints, and each keeps its place and its best stars
   tab.click("Play it")
   expect playbook_of(tab)
     == ["{copy_of_first} Par 1 ★★★", "?play=own-H3sr-E6tr-E6 Par 1 ★★★", "0 of 72 stars"]
+}
+
+test "a drawn play's stars rise from one to three, and start over if it's removed while it's open" {
+  set_time_limit(120s)
+  tab = open_tab("/{copy_of_first}")
+  tab.click("Hint")
+  make_move(tab, "right", "up-left")
+  make_move(tab, "left", "down-right")
+  make_move(tab, "left", "up-right")
+  expect score_card(tab) == ["Scored", "Over par", "Took a hint"] and awards(tab) == ["Scored"]
+  expect playbook_of(tab) == ["{copy_of_first} Par 1 ★☆☆", "0 of 72 stars"]
+  tab.reload()
+  make_move(tab, "up-left", "up-right")
+  expect playbook_of(tab) == ["{copy_of_first} Par 1 ★★★", "0 of 72 stars"]
+
+  // The possession goes on when its own play is chosen, and when that play is removed.
+  tab.reload()
+  make_move(tab, "right", "up-left")
+  tab.click("Playbook")
+  tab.click(css(".drawn a"))
+  expect tab.count(css("dialog")) == 0 and clock(tab) == "3 passes left"
+  expect play_by_play(tab) == ["Look → Pass ↖ Caught on C4"]
+  for target in ["Playbook", css(".drawn li > button"), "Remove", "Close"] { tab.click(target) }
+  expect playbook_of(tab) == ["0 of 72 stars"] and clock(tab) == "3 passes left"
+  make_move(tab, "left", "down-right")
+  make_move(tab, "left", "up-right")
+  expect score_card(tab) == ["Scored", "Over par", "No hints"]
+  expect playbook_of(tab) == ["{copy_of_first} Par 1 ★★☆", "0 of 72 stars"]
 }
 
 test "two tabs keep each other's plays, and one that's removed loses its stars and its place" {

@@ -1,6 +1,6 @@
 // What a hint costs, and when it's forgotten.
-import test_tabs { BrowserTab, css, open_tab, wait }
-import ./page_helpers { awards, make_move, play_solution, play_spelled, total }
+import test_tabs { BrowserTab, css, open_blank_tab, open_tab, wait }
+import ./page_helpers { awards, make_move, play_solution, play_spelled, score_card, total }
 
 with test_tabs
 
@@ -104,4 +104,54 @@ test "asking for a hint that isn't given costs nothing" {
   wait(5s)
   tab.press("h")
   expect awards(tab) == ["Scored", "Made par", "No hints"] and tab.stored(:local, "hinted") is none
+}
+
+const hinted_par: List<Text> = ["Scored", "Made par", "Took a hint"]
+
+// Browsers already hold hints under these names, so none of them can change.
+test "each kind of play's hint is saved under its own name, and only a set play's score is recorded" {
+  set_time_limit(120s)
+  saved = `{"plays":["Friendly Fire","easy-3","own-H3sr-E6tr-E6","rematch-Friendly Fire"]}`
+  plays: List<(Text, List<(Text, Text)>)> = [
+    ("2", [("up", "up-right")]),
+    ("easy-3", [("right", "left"), ("down-right", "down-left")]),
+    ("own-H3sr-E6tr-E6", [("down", "up-right")]),
+    ("rematch-2", [("right", "up-right")]),
+  ]
+  tab = open_blank_tab()
+  for (spelling, _) in plays {
+    tab.visit("/?play={spelling}")
+    tab.click("Hint")
+  }
+
+  expect tab.stored(:local, "hinted") == saved
+
+  other = open_blank_tab(browser: "other")
+  other.store(:local, "hinted", saved)
+  for (spelling, moves) in plays {
+    other.visit("/?play={spelling}")
+    for (look, throw) in moves { make_move(other, look, throw) }
+    expect score_card(other) == hinted_par
+  }
+
+  expect other.stored(:local, "hinted") == `{"plays":[]}`
+  expect other.stored(:local, "record") == `{"best":{"Friendly Fire":2}}`
+}
+
+test "a hint is owed on its play, even if the address spelled its number with zeros" {
+  set_time_limit(120s)
+  tab = open_tab("/?play=easy-003")
+  tab.click("Hint")
+  tab.visit("/?play=rematch-02")
+  tab.click("Hint")
+  tab.visit("/?play=easy-3")
+  make_move(tab, "right", "left")
+  make_move(tab, "down-right", "down-left")
+  expect score_card(tab) == hinted_par
+  tab.visit("/?play=rematch-2")
+  make_move(tab, "right", "up-right")
+  expect score_card(tab) == hinted_par
+  tab.visit("/?play=2")
+  make_move(tab, "up", "up-right")
+  expect score_card(tab) == ["Scored", "Made par", "No hints"]
 }

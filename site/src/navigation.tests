@@ -1,6 +1,7 @@
 import test_tabs { css, open_tab, wait }
 import ./page_helpers {
   apology, awards, clock, heading, make_move, place_of, play_by_play, play_solution, play_spelled,
+  playbook_of,
 }
 
 with test_tabs
@@ -169,6 +170,20 @@ test "a drawn play's link opens it, and it leads on to the first unwon set play"
   expect awards(tab) == ["Scored", "Made par", "No hints"]
   tab.click("Next play")
   expect tab.address() == "/?play=2"
+}
+
+test "a set play leads on to the next even if that's won, and a drawn play's rematch doesn't" {
+  set_time_limit(120s)
+  tab = open_tab("/?play=2")
+  make_move(tab, "up", "up-right")
+  tab.visit("/?play=1")
+  make_move(tab, "up-left", "up-right")
+  tab.click("Next play")
+  expect tab.address() == "/?play=2"
+  tab.visit("/?play=rematch-own-H3sr-F5dr-E6tr-E6")
+  make_move(tab, "up-left", "up-right")
+  tab.click("Next play")
+  expect tab.address() == "/?play=3" and playbook_of(tab) == ["6 of 72 stars"]
 }
 
 test "a link to a drawing that couldn't be played, or that's spelled another way, is broken" {

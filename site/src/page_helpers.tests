@@ -46,6 +46,9 @@ pub fn play_by_play(tab: BrowserTab) -> List<Text> { tab.texts(css(".play-by-pla
 // The stars that a score earned, by their labels.
 pub fn awards(tab: BrowserTab) -> List<Text> { tab.texts(css(".result .earned")) }
 
+// All three labels, whether or not their stars were earned.
+pub fn score_card(tab: BrowserTab) -> List<Text> { tab.texts(css(".result li")) }
+
 // How many stars the Playbook says have been won.
 pub fn total(tab: BrowserTab) -> Text {
   tab.click("Playbook")

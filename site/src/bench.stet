@@ -29,8 +29,8 @@ pub view Bench() {
     <p class="coach" role="status" class.alarm={game.notice is not none}>{coach()}</p>
     if game.status == :live or game.is_ball_in_air {
       <Pads/>
-    } else if game.status == :scored {
-      <ResultCard/>
+    } else if game.result is some(result) {
+      <ResultCard result={result}/>
     } else {
       <TurnoverCard/>
     }

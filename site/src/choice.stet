@@ -74,7 +74,7 @@ fn Choice.spelling(self) -> Text {
   }
 }
 
-// What a hint on this play is saved under. A set play goes by its name, as it does in the record.
+// What this play's hint is saved under, and a set play's stars too.
 pub fn Choice.saved_name(self) -> Text {
   // So a rematch never shares a hint with a play that isn't one.
   claim result.starts_with("rematch-") == (self is :rematch(_))

@@ -14,13 +14,14 @@ import ./point { center_of }
 import ./position { Player }
 import ./record { Stars }
 import ./removal
+import ./scorebook
 import ./words
 
 pub view Chooser(on.draw, on.close) {
   <dialog.Dialog class="chooser" aria-label="Playbook" on.close={on.close()}>
     <header>
       <h2>"Playbook"</h2>
-      <p class="total">"{game.best.total()} of {3 * playbook.entries.size} stars"</p>
+      <p class="total">"{scorebook.best.total()} of {3 * playbook.entries.size} stars"</p>
       <button class="ghost icon" aria-label="Close" on.click={on.close()}>
         <Icon name={icons.x}/>
       </button>
@@ -61,7 +62,7 @@ view Tile(entry: Entry, number: Int, ...a) {
   <a class="tile" href={@choice.address()} aria-current={if game.chosen == @choice { "page" }} ...>
     <Thumbnail players={entry.play.start.players} ball={entry.play.start.ball()}/>
     <span>"{number}. {entry.name}"</span>
-    <StarBadge stars={game.best.stars(entry.name)}/>
+    <StarBadge stars={scorebook.best.stars(entry.name)}/>
   </a>
 }
 

@@ -1,16 +1,14 @@
 // The state of the game, and all that a person can do to it.
-import storage
-import ./cabinet
 import ./choice { Choice }
 import ./court { Direction }
 import ./film
 import ./hint
-import ./hinted { Hinted }
 import ./pass { Move }
 import ./possession { Possession }
 import ./projector
-import ./record { Record, Result }
+import ./record { Result }
 import ./scene { Scene, still }
+import ./scorebook
 import ./speaker
 
 // A move is made in two gestures.
@@ -32,6 +30,10 @@ pub var notice: Notice? = none
 // What's proved about par and hints takes it that the possession began at the play's start.
 tested claim @possession.start == @entry.play.start
 
+// What the score earned, until it's taken back.
+pub var result: Result? = none
+tested claim (@result is not none) == (@possession.status() == :scored)
+
 // The number of the play that was opened in place of a broken link's, until the person has begun
 // it.
 pub var stand_in: Int? = none
@@ -41,20 +43,6 @@ pub var look: Direction? = none
 
 // The gesture that a click would make, which the court previews.
 var hovered: Gesture? = none
-
-// A hint counts against every score until another play is set up, or the page is reloaded.
-var has_taken_hint = false
-
-// It's saved too until the next score on its play, so that leaving first doesn't shake it off.
-live hinted = storage.slot("hinted", Hinted())
-
-live saved = storage.slot("record", Record())
-pub live best = @saved.value
-
-pub live result = Result {
-  is_par: @possession.passes.size == @entry.play.par(),
-  is_unaided: not @has_taken_hint,
-}
 
 pub live status = @possession.status()
 pub live is_aiming = @status == :live and projector.reel is none
@@ -86,7 +74,7 @@ pub fn set_up(choice: Choice) {
   rewind_to(0)
   @chosen = choice
   @stand_in = none
-  @has_taken_hint = false
+  scorebook.begin_visit()
   @entry = choice.entry()
   @possession = Possession(@entry.play.start)
 }
@@ -127,32 +115,11 @@ fn throw(direction: Direction) {
   speaker.wake()
   clear_aim()
   if @status == :scored {
-    charge_saved_hint()
-    save_stars()
+    @result = scorebook.score(@chosen, is_par: @possession.passes.size == @entry.play.par())
     projector.show([:last_pass, :open, :rewind, :replay, :shot], @possession.passes)
   } else {
     projector.show([:last_pass], @possession.passes)
   }
-}
-
-fn remember_hint() {
-  @has_taken_hint = true
-  name = @chosen.saved_name()
-  @hinted.change(it => it.add(name))
-}
-
-fn charge_saved_hint() {
-  name = @chosen.saved_name()
-  if not @hinted.value.has(name) { return }
-  @has_taken_hint = true
-  @hinted.change(it => it.forget(name))
-}
-
-fn save_stars() {
-  if @chosen is :drawn(drawn) { return cabinet.file(drawn, @result.stars()) }
-  if @chosen is not :set_play(_) { return }
-  (name, stars) = (copy @entry.name, @result.stars())
-  @saved.change(it => it.add(name, stars))
 }
 
 pub fn replay() {
@@ -179,6 +146,7 @@ pub fn undo() {
 pub fn rewind_to(passes: Size) {
   projector.stop()
   @possession.rewind_to(passes)
+  @result = none
   clear_aim()
 }
 
@@ -187,7 +155,7 @@ pub live can_hint = @status != :scored and projector.reel is none
 // This gives away only the look, unless that has been chosen already.
 pub fn ask_for_hint() {
   if not @can_hint { return }
-  remember_hint()
+  scorebook.note_hint(@chosen)
   @stand_in = none
   looking = @look
   clear_aim()

@@ -5,6 +5,7 @@ import ./choice { Choice }
 import ./game
 import ./pickup { Level }
 import ./playbook
+import ./scorebook
 import ./verdict { DrawnPlay }
 
 task follow_address {
@@ -14,7 +15,7 @@ task follow_address {
   if choice.parse(link) is some(wanted) {
     if wanted != game.chosen { game.set_up(wanted) }
   } else {
-    number = game.best.first_unwon() else 1
+    number = scorebook.best.first_unwon() else 1
     if not link.is_empty() { game.set_up_stand_in(number) }
     router.replace(Choice.set_play(number).address())
   }
@@ -40,7 +41,7 @@ fn go_on_from(choice: Choice) {
       router.push(Choice.set_play(number + 1).address())
     :set_play(_) => deal(:hard)
     :pickup(_, level) => deal(level)
-    :drawn(_) if game.best.first_unwon() is some(number) =>
+    :drawn(_) if scorebook.best.first_unwon() is some(number) =>
       router.push(Choice.set_play(number).address())
     :drawn(_) => deal(:hard)
     :rematch(rematch) => go_on_from(rematch.original)

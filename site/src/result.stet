@@ -3,22 +3,20 @@ import icons { Icon }
 import router
 import ./game
 import ./navigation
+import ./record { Result }
 import ./stage
 
-pub view ResultCard() {
+pub view ResultCard(result: Result) {
   // It's worked out here, so that a play isn't solved a second time until it has been won.
   live rematch = game.chosen.as_rematch()
 
   <div class="result">
-    <ul aria-label="{game.result.stars()} of 3 stars">
+    <ul aria-label="{result.stars()} of 3 stars">
       <Award is_earned={true} label="Scored"/>
+      <Award is_earned={result.is_par} label={if result.is_par { "Made par" } else { "Over par" }}/>
       <Award
-        is_earned={game.result.is_par}
-        label={if game.result.is_par { "Made par" } else { "Over par" }}
-      />
-      <Award
-        is_earned={game.result.is_unaided}
-        label={if game.result.is_unaided { "No hints" } else { "Took a hint" }}
+        is_earned={result.is_unaided}
+        label={if result.is_unaided { "No hints" } else { "Took a hint" }}
       />
     </ul>
     <div>

@@ -111,7 +111,7 @@ const hinted_par: List<Text> = ["Scored", "Made par", "Took a hint"]
 // Browsers already hold hints under these names, so none of them can change.
 test "each kind of play's hint is saved under its own name, and only a set play's score is recorded" {
   set_time_limit(120s)
-  saved = `{"plays":["Friendly Fire","easy-3","own-H3sr-E6tr-E6","rematch-Friendly Fire"]}`
+  names = `{"plays":["Friendly Fire","easy-3","own-H3sr-E6tr-E6","rematch-Friendly Fire"]}`
   plays: List<(Text, List<(Text, Text)>)> = [
     ("2", [("up", "up-right")]),
     ("easy-3", [("right", "left"), ("down-right", "down-left")]),
@@ -124,10 +124,10 @@ test "each kind of play's hint is saved under its own name, and only a set play'
     tab.click("Hint")
   }
 
-  expect tab.stored(:local, "hinted") == saved
+  expect tab.stored(:local, "hinted") == names
 
   other = open_blank_tab(browser: "other")
-  other.store(:local, "hinted", saved)
+  other.store(:local, "hinted", names)
   for (spelling, moves) in plays {
     other.visit("/?play={spelling}")
     for (look, throw) in moves { make_move(other, look, throw) }

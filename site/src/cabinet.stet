@@ -13,8 +13,8 @@ pub action file(drawn: DrawnPlay, stars: Stars) {
 
   // Until they've been read, a play that's filed would look new, and lose its place and its stars.
   await until not @cards.is_loading
-  name = link.spell(drawn.drawing)
-  @cards.set(name, filing.card_for(@cards.all, name, drawn.play.par(), stars))
+  spelling = link.spell(drawn.drawing)
+  @cards.set(spelling, filing.card_for(@cards.all, spelling, drawn.play.par(), stars))
 }
 
-pub fn remove(name: Str) { @cards.remove(name) }
+pub fn remove(spelling: Str) { @cards.remove(spelling) }

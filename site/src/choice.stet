@@ -1,10 +1,13 @@
 // Which play is on the court. It's kept in the page's address, so that a play can be shared.
+// A play's spelling is what follows "?play=" there.
 import ./drawing { Drawing }
 import ./link
 import ./pickup { Level }
 import ./playbook { Entry }
 import ./position { is_seasoned }
 import ./verdict { DrawnPlay }
+
+const rematch_prefix = "rematch-"
 
 // The plays in the book are numbered from 1.
 pub type Choice =
@@ -47,9 +50,11 @@ pub fn parse(text: Str) -> Choice? {
   claim (result is some(:rematch(_)))
     == (text.strip_prefix("rematch-") is some(own)
       and parse_original(own)?.as_rematch() is not none)
-  claim if result is some(:rematch(it)) { parse_original(text[8..]) == it.original }
+  claim if result is some(:rematch(it)) {
+    text.strip_prefix("rematch-") is some(own) and parse_original(own) == it.original
+  }
 
-  rest = text.strip_prefix("rematch-") else return parse_original(text)
+  rest = text.strip_prefix(rematch_prefix) else return parse_original(text)
   (try parse_original(rest)).as_rematch()
 }
 
@@ -63,27 +68,30 @@ fn parse_original(text: Str) -> Choice? {
   if 1 <= number <= playbook.entries.size { :set_play(number) } else { none }
 }
 
-pub fn Choice.address(self) -> Href { "?play={@spelling()}" }
+pub fn Choice.address(self) -> Href { address_of(@spelling()) }
 
-fn Choice.spelling(self) -> Text {
+// A filed play is listed by its spelling, since making its Choice would mean solving it.
+pub fn address_of(spelling: Str) -> Href { "?play={spelling}" }
+
+pub fn Choice.spelling(self) -> Text {
   match self {
     :set_play(number) => "{number}"
     :pickup(seed, level) => "{level.name}-{seed}"
     :drawn(drawn) => link.spell(drawn.drawing)
-    :rematch(rematch) => "rematch-{rematch.original.spelling()}"
+    :rematch(rematch) => rematch_prefix + rematch.original.spelling()
   }
 }
 
-// What this play's hint is saved under, and a set play's stars too.
+// What this play's hint is saved under, and a set play's stars too. It's the spelling, but with a
+// set play's name in place of its number.
 pub fn Choice.saved_name(self) -> Text {
   // So a rematch never shares a hint with a play that isn't one.
   claim result.starts_with("rematch-") == (self is :rematch(_))
 
   match self {
     :set_play(number) => playbook.entries[number - 1].name
-    :pickup(seed, level) => "{level.name}-{seed}"
-    :drawn(drawn) => link.spell(drawn.drawing)
-    :rematch(rematch) => "rematch-{rematch.original.saved_name()}"
+    :pickup(_, _) | :drawn(_) => @spelling()
+    :rematch(rematch) => rematch_prefix + rematch.original.saved_name()
   }
 }
 

@@ -57,9 +57,14 @@ pub view Chooser(on.draw, on.close) {
 }
 
 view Tile(entry: Entry, number: Int, ...a) {
-  live choice = Choice.set_play(number)
+  live set_play = Choice.set_play(number)
 
-  <a class="tile" href={@choice.address()} aria-current={if game.chosen == @choice { "page" }} ...>
+  <a
+    class="tile"
+    href={@set_play.address()}
+    aria-current={if game.chosen == @set_play { "page" }}
+    ...
+  >
     <Thumbnail players={entry.play.start.players} ball={entry.play.start.ball()}/>
     <span>"{number}. {entry.name}"</span>
     <StarBadge stars={scorebook.best.stars(entry.name)}/>
@@ -72,35 +77,35 @@ view DrawnPlays(on.open) {
     if not cabinet.listed.is_empty() {
       <h3>"Drawn plays"</h3>
       <ul class="tiles" aria-label="Drawn plays">
-        for (name, card) in cabinet.listed key name {
-          <DrawnTile name={name} card={card} on.click={on.open()}/>
+        for (spelling, card) in cabinet.listed key spelling {
+          <DrawnTile spelling={spelling} card={card} on.click={on.open()}/>
         }
       </ul>
     }
   </div>
 }
 
-view DrawnTile(name: Str, card: Card, ...a) {
+view DrawnTile(spelling: Str, card: Card, ...a) {
   var is_asking = false
-  live drawing = link.parse(name)
+  live parsed = link.parse(spelling)
 
-  sketch = @drawing else return
+  drawing = @parsed else return
   // These plays all have one name, so a screen reader tells them apart by their players.
-  lineup = sketch.players.map(player => words.describe_drawn(player, sketch.ball)).join(", ")
+  lineup = drawing.players.map(player => words.describe_drawn(player, drawing.ball)).join(", ")
   <li>
     <a
       class="tile"
-      href="?play={name}"
-      aria-current={if game.chosen.saved_name() == name { "page" }}
+      href={choice.address_of(spelling)}
+      aria-current={if game.chosen.spelling() == spelling { "page" }}
       ...
     >
-      <Thumbnail players={sketch.players} ball={sketch.ball}/>
+      <Thumbnail players={drawing.players} ball={drawing.ball}/>
       <span>"Par {card.par}"</span>
       <StarBadge stars={card.stars}/>
       <span class="sr-only">{lineup}</span>
     </a>
     <button
-      id="bin-{name}"
+      id="bin-{spelling}"
       class="ghost icon"
       aria-label="Remove the play with {lineup}"
       on.click={@is_asking = true}
@@ -109,12 +114,12 @@ view DrawnTile(name: Str, card: Card, ...a) {
     </button>
     if @is_asking {
       <removal.Question
-        bin_id="bin-{name}"
+        bin_id="bin-{spelling}"
         on.keep={@is_asking = false}
-        on.remove={cabinet.remove(name)}
+        on.remove={cabinet.remove(spelling)}
       >
         <div class="tile">
-          <Thumbnail players={sketch.players} ball={sketch.ball}/>
+          <Thumbnail players={drawing.players} ball={drawing.ball}/>
           <StarBadge stars={card.stars}/>
         </div>
         <p>"Par {card.par}: {lineup}."</p>

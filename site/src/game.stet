@@ -34,9 +34,8 @@ tested claim @possession.start == @entry.play.start
 pub var result: Result? = none
 tested claim (@result is not none) == (@possession.status() == :scored)
 
-// The number of the play that was opened in place of a broken link's, until the person has begun
-// it.
-pub var stand_in: Int? = none
+// Whether there has been a look or a hint since the play was set up, even one that was taken back.
+pub var has_begun = false
 
 // The look that has been chosen for this move. It can be changed until the ball is thrown.
 pub var look: Direction? = none
@@ -73,15 +72,10 @@ pub live picture: Scene = if projector.reel is some(reel) {
 pub fn set_up(choice: Choice) {
   rewind_to(0)
   @chosen = choice
-  @stand_in = none
+  @has_begun = false
   scorebook.begin_visit()
   @entry = choice.entry()
   @possession = Possession(@entry.play.start)
-}
-
-pub fn set_up_stand_in(number: Int) {
-  set_up(:set_play(number))
-  @stand_in = number
 }
 
 pub fn hover(gesture: Gesture?) {
@@ -94,7 +88,7 @@ pub fn make(gesture: Gesture) {
     :look(direction) => {
       clear_aim()
       @look = direction
-      @stand_in = none
+      @has_begun = true
     }
     :throw(direction) => throw(direction)
   }
@@ -156,7 +150,7 @@ pub live can_hint = @status != :scored and projector.reel is none
 pub fn ask_for_hint() {
   if not @can_hint { return }
   scorebook.note_hint(@chosen)
-  @stand_in = none
+  @has_begun = true
   looking = @look
   clear_aim()
   match hint.advise(@possession) {

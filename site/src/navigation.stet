@@ -8,15 +8,31 @@ import ./playbook
 import ./scorebook
 import ./verdict { DrawnPlay }
 
+// The number of the open play, if it was opened in place of a broken link's.
+var stand_in: Int? = none
+
+// The page owns up to that until the person has begun the play.
+pub live apology: Text? = if @stand_in is some(number) and not game.has_begun {
+  "That link doesn't lead to a play, so here's play {number} instead."
+} else {
+  none
+}
+
 task follow_address {
   restart on router.url
 
-  link = router.query("play") else ""
-  if choice.parse(link) is some(wanted) {
-    if wanted != game.chosen { game.set_up(wanted) }
+  spelling = router.query("play") else ""
+  if choice.parse(spelling) is some(wanted) {
+    if wanted == game.chosen { return }
+    game.set_up(wanted)
+    @stand_in = none
   } else {
     number = scorebook.best.first_unwon() else 1
-    if not link.is_empty() { game.set_up_stand_in(number) }
+    if not spelling.is_empty() {
+      game.set_up(:set_play(number))
+      @stand_in = number
+    }
+
     router.replace(Choice.set_play(number).address())
   }
 }

@@ -4,6 +4,7 @@ import ./banner
 import ./film
 import ./fingers
 import ./game { Gesture }
+import ./navigation
 import ./picture/arena
 import ./picture/chalk
 import ./picture/figure { Ball, Figure }
@@ -113,11 +114,7 @@ pub view Stage() {
       <arena.Net/>
       if @is_celebrating { <arena.Confetti/> }
     </svg>
-    if game.stand_in is some(number) {
-      <p class="apology" role="alert">
-        "That link doesn't lead to a play, so here's play {number} instead."
-      </p>
-    }
+    if navigation.apology is some(text) { <p class="apology" role="alert">{text}</p> }
     if projector.reel is some(:rewind | :replay) {
       <p class="replay-tag">
         if projector.reel == :rewind { "Rewind" } else { "Full speed" }

@@ -49,8 +49,8 @@ fn expect_score_in_sight(tab: BrowserTab, shooter: Square) {
 
 test "the banners for a score leave the shooter, his room and the hoop in sight" {
   set_time_limit(120s)
-  (play, moves, square) = each(("7", "do", "F3"), ("12", "xu x. xu cl", "G4"))
-  tab = open_on(each(laptop, small_window), "/?play={play}")
+  (spelling, moves, square) = each(("7", "do", "F3"), ("12", "xu x. xu cl", "G4"))
+  tab = open_on(each(laptop, small_window), "/?play={spelling}")
   press_moves(tab, moves)
   expect (play_by_play(tab).last() else "").ends_with("Shooter open on {square}")
   expect_score_in_sight(tab, square_named(square))
@@ -58,8 +58,8 @@ test "the banners for a score leave the shooter, his room and the hoop in sight"
 
 test "the banner for a steal leaves the thief and the ball in sight" {
   set_time_limit(120s)
-  (play, moves, square) = each(("12", "qi", "E3"), ("13", "xm", "D7"))
-  tab = open_on(each(laptop, small_window), "/?play={play}")
+  (spelling, moves, square) = each(("12", "qi", "E3"), ("13", "xm", "D7"))
+  tab = open_on(each(laptop, small_window), "/?play={spelling}")
   press_moves(tab, moves)
   expect (play_by_play(tab).last() else "").ends_with("Stolen on {square}")
   expect_clear(tab, banner_saying(tab, "Stolen!"), square_named(square))

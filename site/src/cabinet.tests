@@ -145,8 +145,8 @@ test "stars and hints that were saved before there was a whiteboard are kept" {
 
 test "a filed play that can't be read is left out, and the rest are listed" {
   tab = open_tab("/")
-  for (name, stars) in [("own-H3sr-E6tr-E6", 2), ("own-H3sr-E6tv-E6", 9), ("own-H3", 1)] {
-    tab.store_file("drawn/{name}", "\{\"number\":1,\"par\":1,\"stars\":{stars}}".bytes)
+  for (spelling, stars) in [("own-H3sr-E6tr-E6", 2), ("own-H3sr-E6tv-E6", 9), ("own-H3", 1)] {
+    tab.store_file("drawn/{spelling}", "\{\"number\":1,\"par\":1,\"stars\":{stars}}".bytes)
   }
 
   tab.reload()

@@ -7,8 +7,9 @@ test "a rematch's address is its play's with a prefix, and reads back" {
 test "no two plays or rematches share a hint" {
   owns = List.filled_by(24, i => "{i + 1}")
     + ["easy-3", "medium-3", "easy-33", "own-H3sr-F5dr-E6tr-E6", "own-H3ss-F5dr-E6tr-E6"]
-  links = owns + owns.map(own => "rematch-{own}") + ["own-H3sv-F5dv-E6tv-E6"]
-  expect Set.of(links.filter_map(link => parse(link)?.saved_name())).size == links.size
+  spellings = owns + owns.map(own => "rematch-{own}") + ["own-H3sv-F5dv-E6tv-E6"]
+  expect Set.of(spellings.filter_map(spelling => parse(spelling)?.saved_name())).size
+    == spellings.size
 }
 
 expect parse("rematch-".repeat(100000) + "7") is none

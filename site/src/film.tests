@@ -1,4 +1,4 @@
-import ./helpers { Seed, crowded, drawn }
+import ./helpers { Seed, crowded, from_diagram }
 import ./pass { Move }
 
 fn is_near(one: Point, other: Point) -> Bool {
@@ -24,10 +24,10 @@ test "a pass is filmed from where everyone stood to where the rules put them" (
 }
 
 test "a pass that nobody takes ends just over the edge" {
-  pass = Pass(drawn(".. ..\n.. Br"), Move { look: :up, throw: :right })
+  pass = Pass(from_diagram(".. ..\n.. Br"), Move { look: :up, throw: :right })
   expect is_near(passing(pass, 1.0).ball, Point { x: 912.0, y: 150.0 })
 }
 
 test "the shot goes through the hoop" {
-  expect is_near(shooting(drawn(".. ..\n.. Br"), swish_begins).ball, hoop)
+  expect is_near(shooting(from_diagram(".. ..\n.. Br"), swish_begins).ball, hoop)
 }

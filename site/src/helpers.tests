@@ -6,11 +6,13 @@ import ./drawing { Drawing }
 import ./playbook
 import ./position { Habit, Player, Position }
 
-pub fn drawn(text: Str) -> Position { diagram.parse(text) else panic("the diagram has a mistake") }
+pub fn from_diagram(text: Str) -> Position {
+  diagram.parse(text) else panic("the diagram has a mistake")
+}
 
-// Compares two pictures of a position, whose players may be numbered differently.
-pub fn looks_like(position: Position, drawing: Str) -> Bool {
-  expected = drawn(drawing)
+// Compares a position with a diagram, in which the players may be numbered differently.
+pub fn looks_like(position: Position, diagram_text: Str) -> Bool {
+  expected = from_diagram(diagram_text)
   position.ball() == expected.ball()
     and position.players.size == expected.players.size
     and position.players.all(player => expected.players.has(player))

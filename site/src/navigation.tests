@@ -30,14 +30,15 @@ test "going on in the middle of a replay starts the next play afresh" {
 const sent_to_first = "That link doesn't lead to a play, so here's play 1 instead."
 
 test "a link opens the play that it names, or the page says that it couldn't" {
-  (name, title) = each(
+  (spelling, title) = each(
     ("2", "Play 2 of 24 · Par 1 Friendly Fire"),
     ("13", "Play 13 of 24 · Par 2 Quick Study"),
     ("easy-42", "Easy pickup game · Par 2 Street Ball No. 42"),
   )
-  link = each("", "(", "%20", "-") + name + each("", ".", ",", ")", "/", "%20", "%E2%80%9D", "%FF")
-  tab = open_tab("/?play={link}")
-  if link == name {
+  sent =
+    each("", "(", "%20", "-") + spelling + each("", ".", ",", ")", "/", "%20", "%E2%80%9D", "%FF")
+  tab = open_tab("/?play={sent}")
+  if sent == spelling {
     expect heading(tab) == title and apology(tab) == ""
   } else {
     expect heading(tab).starts_with("Play 1 of 24") and apology(tab) == sent_to_first
@@ -187,7 +188,7 @@ test "a set play leads on to the next even if that's won, and a drawn play's rem
 }
 
 test "a link to a drawing that couldn't be played, or that's spelled another way, is broken" {
-  link = each(
+  spelling = each(
     "own-H3sr-H4dr-E6tr-E6",  // It can't be won.
     "own-H3sr-F5dr-E6tr-H3",  // It's won already.
     "own-H3sr-F5dr-E6tr-F5",  // A defender has the ball.
@@ -205,12 +206,12 @@ test "a link to a drawing that couldn't be played, or that's spelled another way
     "own-%C3%A9sr-E6tr-E6",
     "own-E6",
   )
-  tab = open_tab("/?play={link}")
+  tab = open_tab("/?play={spelling}")
   expect tab.address() == "/?play=1" and apology(tab) == sent_to_first
 }
 
 test "a drawn play's link is broken wherever it's cut short" {
-  link = "own-H3sr-F5dr-E6tr-E6"
-  tab = open_tab("/?play={link[..each(1..link.size)]}")
+  spelling = "own-H3sr-F5dr-E6tr-E6"
+  tab = open_tab("/?play={spelling[..each(1..spelling.size)]}")
   expect tab.address() == "/?play=1" and apology(tab) == sent_to_first
 }

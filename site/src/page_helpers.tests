@@ -57,7 +57,7 @@ pub fn total(tab: BrowserTab) -> Text {
   text
 }
 
-// The drawn plays in the Playbook, each as its link, its par and its stars, and then the total.
+// The drawn plays in the Playbook, each as its address, its par and its stars, and then the total.
 pub fn playbook_of(tab: BrowserTab) -> List<Text> {
   tab.click("Playbook")
   var lines = List<Text>()

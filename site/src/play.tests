@@ -1,4 +1,4 @@
-import ./helpers { drawn, looks_like }
+import ./helpers { from_diagram, looks_like }
 import ./pickup
 import ./playbook
 
@@ -29,7 +29,7 @@ test "one player who isn't a veteran is enough for a rematch, whichever side he'
     ("Bv .. Ss\n..\nXv", true),
     ("Bv .. Sv\n..\nXr", true),
   )
-  play = Play.of(drawn(players)) else panic("it can be won")
+  play = Play.of(from_diagram(players)) else panic("it can be won")
   expect (play.rematch() is not none) == has_rematch
 }
 

@@ -11,8 +11,8 @@ pub data Chapter { title: Text, entries: List<Entry> }
 
 // The chapters are constants, so each play is solved at build time, and one that has no solution
 // stops the build.
-pub fn entry(name: Str, tip: Str, drawing: Str) -> Entry {
-  start = diagram.parse(drawing) else panic("a play's diagram has a mistake")
+pub fn entry(name: Str, tip: Str, diagram_text: Str) -> Entry {
+  start = diagram.parse(diagram_text) else panic("a play's diagram has a mistake")
   Entry { name, tip, play: Play.of(start) else panic("a play has no solution") }
 }
 

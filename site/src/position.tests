@@ -1,7 +1,7 @@
-import ./helpers { Seed, crowded, drawn, looks_like }
+import ./helpers { Seed, crowded, from_diagram, looks_like }
 
 test "rookies on both teams follow a glance, and veterans go against it" {
-  before = drawn("""
+  before = from_diagram("""
     .. Xr .. .. Xv ..
     .. Or .. .. .. ..
     .. Ov .. .. Br ..
@@ -14,12 +14,12 @@ test "rookies on both teams follow a glance, and veterans go against it" {
 }
 
 test "a player behind the passer's head doesn't move or learn" {
-  before = drawn(".. Br .. Xr\n.. .. Xs ..")
+  before = from_diagram(".. Br .. Xr\n.. .. Xs ..")
   expect before.after_glance(:left) == before
 }
 
 test "a player who's screened doesn't move, even at an odd angle" {
-  before = drawn("""
+  before = from_diagram("""
     Br .. Xr .. Or ..
     .. .. Or .. .. ..
     .. .. .. .. Xr ..
@@ -32,22 +32,22 @@ test "a player who's screened doesn't move, even at an odd angle" {
 }
 
 test "a sophomore is fooled once, and then steps the other way" {
-  once = drawn("Br .. Xs ..").after_glance(:right)
+  once = from_diagram("Br .. Xs ..").after_glance(:right)
   expect looks_like(once, "Br .. .. Xv")
   expect looks_like(once.after_glance(:right), "Br .. Xv ..")
 }
 
 test "two players who want one square both stay put" {
-  before = drawn("Br .. .. ..\n.. Xr .. Ov")
+  before = from_diagram("Br .. .. ..\n.. Xr .. Ov")
   expect before.after_glance(:right) == before
 }
 
 test "nobody steps onto a square that's being left, or onto the passer's" {
-  expect looks_like(drawn("Br Xv ..\nXr Or ..").after_glance(:right), "Br Xv ..\nXr .. Or")
+  expect looks_like(from_diagram("Br Xv ..\nXr Or ..").after_glance(:right), "Br Xv ..\nXr .. Or")
 }
 
 test "nobody steps off the court" {
-  before = drawn("Xr ..\n.. Br")
+  before = from_diagram("Xr ..\n.. Br")
   expect before.after_glance(:up) == before
 }
 

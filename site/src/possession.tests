@@ -1,8 +1,8 @@
 import ./court { Direction }
-import ./helpers { drawn }
+import ./helpers { from_diagram }
 
 fn status_after(diagram: Str, moves: [(Direction, Direction)]) -> Status {
-  var possession = Possession(drawn(diagram))
+  var possession = Possession(from_diagram(diagram))
   for (look, throw) in moves {
     if not possession.make(Move { look, throw }) { panic("the possession ended early") }
   }
@@ -37,7 +37,7 @@ test "a shooter with a defender at his corner isn't open, and can pass on" {
 }
 
 test "the fourth pass is the last, and can be taken back" {
-  var possession = Possession(drawn("Br .. Or"))
+  var possession = Possession(from_diagram("Br .. Or"))
   for _ in 0..2 {
     expect possession.make(Move { look: :left, throw: :right })
     expect possession.make(Move { look: :right, throw: :left })

@@ -135,7 +135,7 @@ test "a friend can open a rematch without winning its play, and its stars aren't
 }
 
 test "a link to a rematch that doesn't exist is broken" {
-  link = each(
+  spelling = each(
     "rematch",
     "rematch-",
     "rematch-25",
@@ -147,7 +147,7 @@ test "a link to a rematch that doesn't exist is broken" {
     "rematch-own-D1sr-D2dr-I7tr-I7",
     "rematch-own-H3sr-H4dr-E6tr-E6",  // Veterans could win this, but it's no play.
   )
-  tab = open_tab("/?play={link}")
+  tab = open_tab("/?play={spelling}")
   expect tab.address() == "/?play=1" and heading(tab).starts_with("Play 1 of 24")
   expect apology(tab) == "That link doesn't lead to a play, so here's play 1 instead."
 }

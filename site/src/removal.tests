@@ -9,11 +9,11 @@ import ./screen_helpers {
 with test_tabs
 
 // These are newest first, as they're listed. Only their players' habits tell them apart.
-const links = ["own-H3sv-F5dv-E6tr-E6", "own-H3sv-F5dv-E6tv-E6", "own-H3sr-F5dr-E6tr-E6"]
+const spellings = ["own-H3sv-F5dv-E6tr-E6", "own-H3sv-F5dv-E6tv-E6", "own-H3sr-F5dr-E6tr-E6"]
 
 fn win_three_plays(tab: BrowserTab) {
-  for link in reverse links {
-    tab.visit("/?play={link}")
+  for spelling in reverse spellings {
+    tab.visit("/?play={spelling}")
     make_move(tab, "up-left", "up-right")
   }
 
@@ -42,7 +42,7 @@ fn press_spot(tab: BrowserTab, spot: BoundingBox, by_finger: Bool) {
 
 fn expect_saved(tab: BrowserTab, kept: [Str]) {
   tab.reload()
-  expect playbook_of(tab) == kept.map(link => "?play={link} Par 1 ★★★") + ["0 of 72 stars"]
+  expect playbook_of(tab) == kept.map(spelling => "?play={spelling} Par 1 ★★★") + ["0 of 72 stars"]
 }
 
 test "five presses where a bin is remove nothing" {
@@ -56,18 +56,18 @@ test "five presses where a bin is remove nothing" {
     if way == "enter" { tab.press("enter") } else { press_spot(tab, spot, way == "finger") }
   }
 
-  expect_saved(tab, links)
+  expect_saved(tab, spellings)
 }
 
 const question = "Remove this play and its stars?"
 
 // Each of these plays has its defender on a square of his own.
-fn link_with(defender: Str) -> Text { "own-{defender}dr-H3sr-E6tr-E6" }
+fn spelling_with(defender: Str) -> Text { "own-{defender}dr-H3sr-E6tr-E6" }
 
 fn file_plays(tab: BrowserTab) {
   for place, defender in defenders {
     card = "\{\"number\":{defenders.size - place},\"par\":1,\"stars\":3}"
-    tab.store_file("drawn/{link_with(defender)}", card.bytes)
+    tab.store_file("drawn/{spelling_with(defender)}", card.bytes)
   }
 
   tab.reload()
@@ -108,7 +108,7 @@ test "whatever is pressed, a play goes only when Remove answers the question abo
   }
 
   expect kept.size < defenders.size
-  expect_saved(tab, kept.map(link_with).map(link => link[..]))
+  expect_saved(tab, kept.map(spelling_with).map(spelling => spelling[..]))
 }
 
 // A finger is less exact than the bin's edge, and the browser gives its tap to a button nearby.
@@ -166,17 +166,17 @@ test "Keep and Escape leave the middle play, and two presses of Remove take only
   press_spot(tab, spot, by_finger: screen.has_touch)
   expect tab.is_focused(css(".drawn"))
   press_spot(tab, spot, by_finger: screen.has_touch)
-  expect_saved(tab, [links[0], links[2]])
+  expect_saved(tab, [spellings[0], spellings[2]])
 }
 
 test "a hint that's owed on a removed play is still owed" {
   set_time_limit(120s)
-  tab = open_tab("/?play={links[0]}")
+  tab = open_tab("/?play={spellings[0]}")
   make_move(tab, "up-left", "up-right")
   for target in ["Restart", "Hint", "Playbook", bin(0), "Remove"] { tab.click(target) }
   expect_saved(tab, [])
   make_move(tab, "up-left", "up-right")
-  expect playbook_of(tab) == ["?play={links[0]} Par 1 ★★☆", "0 of 72 stars"]
+  expect playbook_of(tab) == ["?play={spellings[0]} Par 1 ★★☆", "0 of 72 stars"]
 }
 
 test "the question stays with its play while another tab changes the list, and goes with it" {
@@ -184,21 +184,21 @@ test "the question stays with its play while another tab changes the list, and g
   tab = open_tab("/")
   file_plays(tab)
   tab.click(bin(1))
-  tab.store_file("drawn/{link_with("A1")}", none)
-  tab.store_file("drawn/{links[0]}", `{"number":99,"par":1,"stars":3}`.bytes)
-  tab.store_file("drawn/{link_with("C1")}", `{"number":98,"par":1,"stars":3}`.bytes)
+  tab.store_file("drawn/{spelling_with("A1")}", none)
+  tab.store_file("drawn/{spellings[0]}", `{"number":99,"par":1,"stars":3}`.bytes)
+  tab.store_file("drawn/{spelling_with("C1")}", `{"number":98,"par":1,"stars":3}`.bytes)
   wait(500ms)
   expect tab.is_focused("Keep") and tab.has_text(css("#removal-play"), "defender on B1")
   if each(true, false) {
     tab.click("Remove")
   } else {
-    tab.store_file("drawn/{link_with("B1")}", none)
+    tab.store_file("drawn/{spelling_with("B1")}", none)
   }
 
   wait(500ms)
   expect not tab.is_visible(question)
-  kept = [copy links[0]] + defenders[2..].map(link_with)
-  expect_saved(tab, kept.map(link => link[..]))
+  kept = [copy spellings[0]] + defenders[2..].map(spelling_with)
+  expect_saved(tab, kept.map(spelling => spelling[..]))
 }
 
 test "the question can still be answered after the phone is turned" {

@@ -1,4 +1,4 @@
-import ./helpers { Seed, crowded, drawn }
+import ./helpers { Seed, crowded, from_diagram }
 import ./possession { Possession }
 
 // The fewest passes that score, found by making every move in a real possession.
@@ -24,11 +24,11 @@ test "the solver agrees with trying every move" (seed: Seed) {
 }
 
 test "a shooter who's only reached through a teammate takes two passes" {
-  start = drawn("Br .. Or\n.. .. ..\n.. .. ..\n.. .. .. .. .. .. Sv")
+  start = from_diagram("Br .. Or\n.. .. ..\n.. .. ..\n.. .. .. .. .. .. Sv")
   expect solve(start, 1) is none
   expect solve(start, 4)?.size == 2
 }
 
 test "there's no solution with nobody to pass to" {
-  expect solve(drawn("Br .. .. ..\n.. .. .. Xr"), 4) is none
+  expect solve(from_diagram("Br .. .. ..\n.. .. .. Xr"), 4) is none
 }

@@ -1,9 +1,9 @@
 import test_tabs { open_tab }
-import ./helpers { drawn }
+import ./helpers { from_diagram }
 import ./pass { Move }
 
 fn heard(diagram: Str, move: Move, times: Int) -> List<Sound> {
-  cues(:last_pass, List.filled(times, Pass(drawn(diagram), move))).map(cue => cue.sound)
+  cues(:last_pass, List.filled(times, Pass(from_diagram(diagram), move))).map(cue => cue.sound)
 }
 
 test "a pass ends with a thump, a whistle or the buzzer" {

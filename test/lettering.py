@@ -58,10 +58,10 @@ def show_the_title_whole_on_a_phone(tab):
 # Each screen is a play, the buttons to press in it, and something that then shows.
 SCREENS = [
     ("7", [], "h1"),
-    ("7", ["Look right", "Pass up-right"], ".celebrating .headline"),
-    ("1", ["Look left", "Pass up-right"], ".headline"),
-    ("1", ["Look down-right", "Pass down"], ".headline"),
-    ("own-A1sr-B1tr-E1tr-E1", ["Look right", "Pass left", "Look left", "Pass right"] * 2, ".headline"),
+    ("7", ["Look right", "Pass up-right"], ".celebrating .banner"),
+    ("1", ["Look left", "Pass up-right"], ".banner"),
+    ("1", ["Look down-right", "Pass down"], ".banner"),
+    ("own-A1sr-B1tr-E1tr-E1", ["Look right", "Pass left", "Look left", "Pass right"] * 2, ".banner"),
     ("7", ["Playbook"], "dialog"),
     ("7", ["How to play"], "dialog"),
     ("7", ["Playbook", "Draw up a play"], ".whiteboard"),
@@ -73,8 +73,8 @@ WINDOWS += [(568, 270), (801, 260), (1001, 260), (1280, 800)]
 DEVICES = [(*window, size, font) for size in [16, 18, 20] for font in FONTS for window in WINDOWS]
 
 # A title that's there only for a screen reader isn't counted.
-CUT_LETTERING = """[...document.querySelectorAll("h1, h2, h3, legend, .headline, .turnover p")]
-  .filter(it => it.matches(".headline") || it.checkVisibility({ opacityProperty: true }))
+CUT_LETTERING = """[...document.querySelectorAll("h1, h2, h3, legend, .banner, .turnover p")]
+  .filter(it => it.matches(".banner") || it.checkVisibility({ opacityProperty: true }))
   .filter(isCut).map(it => it.textContent)"""
 
 SCROLLS_SIDEWAYS = "[...document.querySelectorAll('html, dialog')].some(it => it.scrollWidth > it.clientWidth)"

@@ -34,7 +34,7 @@ test "a steal is explained, and can be taken back" {
   make_move(tab, "left", "up-right")
   expect play_by_play(tab) == ["Look ← Pass ↗ Stolen on F5"]
   expect coach(tab) == "The rookie was still in the lane."
-  expect tab.count(css(".headline", text: "Stolen!")) == 1
+  expect tab.count(css(".banner", text: "Stolen!")) == 1
   expect not tab.is_visible("Look left")
   tab.click("Take back that pass")
   expect tab.is_visible("Look left")
@@ -54,7 +54,7 @@ test "a teammate who's fooled out of the lane lets the ball go out" {
   make_move(tab, "down-left", "up-left")
   expect play_by_play(tab) == ["Look ↙ Pass ↖ Out of bounds"]
   expect coach(tab) == "Your own teammate saw the glance, and left the lane."
-  expect tab.count(css(".headline", text: "Out of bounds")) == 1
+  expect tab.count(css(".banner", text: "Out of bounds")) == 1
 }
 
 test "the coach calls a thief what he was before the glance, though he's drawn as he is now" {
@@ -92,7 +92,7 @@ test "the clock runs out after four passes" {
   make_move(tab, "left", "down-right")
   expect clock(tab) == "0 passes left"
   expect coach(tab) == "That was the last pass, and the shooter didn't get an open shot."
-  expect tab.count(css(".headline", text: "Shot clock!")) == 1
+  expect tab.count(css(".banner", text: "Shot clock!")) == 1
 }
 
 test "the page and its playbook fit a narrow screen" {

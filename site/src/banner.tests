@@ -12,8 +12,8 @@ with test_tabs
 fn banner_saying(tab: BrowserTab, text: Str) -> BoundingBox {
   // With reduced motion, a banner has landed as soon as it shows.
   tab.set_reduced_motion(true)
-  expect becomes_true(6s, () => tab.texts(css(".headline")) == [text])
-  (box, picture) = (tab.bounding_box(css(".headline")), tab.bounding_box(css("#court")))
+  expect becomes_true(6s, () => tab.texts(css(".banner")) == [text])
+  (box, picture) = (tab.bounding_box(css(".banner")), tab.bounding_box(css("#court")))
   shadow = 0.012 * picture.width
   covered = BoundingBox { ..box, width: box.width + shadow, height: box.height + shadow }
   expect covered.x >= picture.x and covered.x + covered.width <= picture.x + picture.width
@@ -98,6 +98,6 @@ test "a banner is low for a taker on row 4, high for row 5, and in the middle fo
   tab = open_on(each(laptop, small_window), "/?play={spelling}")
   press_moves(tab, moves)
   _ = banner_saying(tab, text)
-  (box, picture) = (tab.bounding_box(css(".headline")), tab.bounding_box(css("#court")))
+  (box, picture) = (tab.bounding_box(css(".banner")), tab.bounding_box(css("#court")))
   expect ((box.y + box.height / 2.0 - picture.y) / picture.height * 100.0).round() == percent
 }

@@ -49,6 +49,12 @@ pub live is_aiming = @status == :live and projector.reel is none
 // While the ball is in the air, the page doesn't give away where it will land.
 pub live is_ball_in_air = projector.reel == :last_pass
 
+// The cheering begins as the shot drops through the net, and outlasts the film.
+pub live is_celebrating = @status == :scored and match projector.reel {
+  none => true
+  some(reel) => reel == :shot and projector.progress >= film.swish_begins
+}
+
 // After a turnover, the players stay where the pass left them.
 pub live position =
   @possession.position() else @possession.passes[@possession.passes.size - 1].stepped

@@ -55,7 +55,7 @@ const windows = [(320, 454), (390, 664), (568, 270), (844, 340), (700, 700), (80
 test "however a possession ends, the court is in sight, and Enter is ready for what comes next" {
   set_time_limit(120s)
   (width, height) = windows[each(0..windows.size)]
-  (moves, headline, next) = each(
+  (moves, banner, next) = each(
     ("qo", "He's open!", "Next play"),
     ("ao", "Stolen!", "Take back that pass"),
     ("c,", "Out of bounds", "Take back that pass"),
@@ -63,7 +63,7 @@ test "however a possession ends, the court is in sight, and Enter is ready for w
   )
   tab = open_on(Screen { width, height }, "/?play=1")
   press_moves(tab, moves)
-  expect tab.texts(css(".headline")) == [headline]
+  expect tab.texts(css(".banner")) == [banner]
   expect is_in_sight(tab, css("#court"), height) and tab.is_focused(next)
 }
 

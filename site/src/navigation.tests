@@ -23,7 +23,7 @@ test "going on in the middle of a replay starts the next play afresh" {
   tab.click("Next play")
   wait(5s)
   expect tab.address() == "/?play=2"
-  expect clock(tab) == "4 passes left" and tab.count(css(".headline")) == 0
+  expect clock(tab) == "4 passes left" and tab.count(css(".banner")) == 0
   expect place_of(tab, "rookie shooter on F4") == "translate(550.0 350.0)"
 }
 

@@ -38,7 +38,7 @@ test "a restart stops the film, whenever it comes" {
   tab.click("Restart")
   wait(5s)
   expect place_of(tab, "rookie defender on F5") == "translate(550.0 450.0)"
-  expect tab.count(css(".headline")) == 0 and clock(tab) == "4 passes left"
+  expect tab.count(css(".banner")) == 0 and clock(tab) == "4 passes left"
 }
 
 test "the replay of a longer play begins at the start, and traces every pass" {

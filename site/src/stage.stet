@@ -1,7 +1,6 @@
 // The picture of the play, and aiming on it with a mouse or a finger.
 import ./aim
-import ./banner
-import ./film
+import ./banner_view { Banner }
 import ./fingers
 import ./game { Gesture }
 import ./navigation
@@ -15,8 +14,8 @@ import ./words
 // The first press on the court is the look, and the second is the throw.
 fn gesture_at(event: PointerEvent) -> Gesture? {
   scale = arena.width / event.width
-  point = Point { x: arena.left + event.x * scale, y: arena.top + event.y * scale }
-  direction = try aim.direction_at(game.position.ball(), point)
+  place = Point { x: arena.left + event.x * scale, y: arena.top + event.y * scale }
+  direction = try aim.direction_at(game.position.ball(), place)
   if game.look is none { :look(direction) } else { :throw(direction) }
 }
 
@@ -24,29 +23,6 @@ fn gesture_at(event: PointerEvent) -> Gesture? {
 fn is_aim(event: PointerEvent) -> Bool {
   is_inside = 0.0 <= event.x <= event.width and 0.0 <= event.y <= event.height
   is_inside and not fingers.is_one_of_several(event)
-}
-
-live is_celebrating = game.status == :scored and match projector.reel {
-  none => true
-  some(reel) => reel == :shot and projector.progress >= film.swish_begins
-}
-
-fn headline() -> Str? {
-  if game.is_ball_in_air { return none }
-  match game.status {
-    :scored if @is_celebrating => "Swish!"
-    :scored if projector.reel == :open => "He's open!"
-    :scored | :live => none
-    :stolen => "Stolen!"
-    :out_of_bounds => "Out of bounds"
-    :out_of_time => "Shot clock!"
-  }
-}
-
-// How far down the picture the headline's middle is, in percent.
-fn headline_top() -> F64 {
-  taker = game.possession.passes.last()?.taker.map(who => game.position.players[who].square)
-  (F64(banner.middle(taker)) - arena.top) / arena.height * 100.0
 }
 
 pub fn bring_into_sight() { Window.scroll_into_view("court") }
@@ -58,10 +34,10 @@ pub view Stage() {
   fn press(event: PointerEvent) {
     if event.button != 0 or not game.is_aiming { return }
     @pressed_by = event.id
-    point(event)
+    follow_pointer(event)
   }
 
-  fn point(event: PointerEvent) {
+  fn follow_pointer(event: PointerEvent) {
     game.hover(if is_aim(event) { gesture_at(event) } else { none })
   }
 
@@ -77,14 +53,14 @@ pub view Stage() {
     game.hover(none)
   }
 
-  <div class="stage" class.aiming={game.is_aiming} class.celebrating={@is_celebrating}>
+  <div class="stage" class.aiming={game.is_aiming} class.celebrating={game.is_celebrating}>
     <svg
       id="court"
       viewBox="{arena.left} {arena.top} {arena.width} {arena.height}"
       role="group"
       aria-label="The court"
       on.pointerdown={press(event)}
-      on.pointermove={point(event)}
+      on.pointermove={follow_pointer(event)}
       on.pointerup={release(event)}
       on.pointercancel={cancel()}
       on.pointerleave={game.hover(none)}
@@ -96,7 +72,7 @@ pub view Stage() {
       <arena.Backboard/>
       if game.is_aiming { <Preview/> }
       if projector.reel == :open { <chalk.ShootingRoom position={game.position}/> }
-      <polyline class="trail" points={game.picture.trail.map(point => point.text()).join(" ")}/>
+      <polyline class="trail" points={game.picture.trail.map(place => place.text()).join(" ")}/>
       for who, actor in game.picture.actors key who { <Figure actor={actor} who={who}/> }
       if game.shown_look is some(look) { <chalk.Steps position={game.position} look={look}/> }
       <g
@@ -112,7 +88,7 @@ pub view Stage() {
         <Ball at={game.picture.ball} scale={game.picture.ball_scale}/>
       </g>
       <arena.Net/>
-      if @is_celebrating { <arena.Confetti/> }
+      if game.is_celebrating { <arena.Confetti/> }
     </svg>
     if navigation.apology is some(text) { <p class="apology" role="alert">{text}</p> }
     if projector.reel is some(:rewind | :replay) {
@@ -120,17 +96,7 @@ pub view Stage() {
         if projector.reel == :rewind { "Rewind" } else { "Full speed" }
       </p>
     }
-    if headline() is some(text) {
-      <p
-        class="headline"
-        class.good={game.status == :scored}
-        class.long={game.status == :out_of_bounds}
-        style.top="{headline_top()}%"
-        key={text}
-      >
-        {text}
-      </p>
-    }
+    <Banner/>
   </div>
 }
 

@@ -1,7 +1,7 @@
 /* What's drawn over the court as a play unfolds. */
 .trail { fill: none; stroke: #f25c05; stroke-width: 9; stroke-linecap: round; stroke-linejoin: round; opacity: 0.6 }
 
-.headline, .replay-tag {
+.banner, .replay-tag {
   position: absolute;
   margin: 0;
   font: italic 800 1rem/1.15 var(--font-heading);
@@ -10,9 +10,9 @@
   pointer-events: none;
 }
 
-/* A headline fades, so that it doesn't hide what happened. Its size has to stay within the `reach`
+/* A banner fades, so that it doesn't hide what happened. Its size has to stay within the `reach`
    of banner.stet, which places it. */
-.headline {
+.banner {
   left: 50%;
   padding: 0.05em 0.45em;
   translate: -50% -50%;
@@ -23,8 +23,9 @@
   animation: linger 1.5s both;
 }
 
-.headline.long { font-size: 9cqw }
-.headline.good { color: var(--ink); background: var(--look) }
+/* Longer words wouldn't fit across the picture in a wide font. */
+.banner.long { font-size: 9cqw }
+.banner.good { color: var(--ink); background: var(--look) }
 .replay-tag { top: 2.5%; left: 2.5%; padding: 0.15em 0.6em; font-size: 4cqw; background: var(--theirs) }
 .confetti { opacity: 0 }
 
@@ -51,7 +52,7 @@
 @keyframes stretch { 30% { scale: 0.85 1.4 } }
 
 @media (prefers-reduced-motion: no-preference) {
-  .headline { animation: linger 1.5s both, stamp 0.16s ease-out }
+  .banner { animation: linger 1.5s both, stamp 0.16s ease-out }
   .confetti { animation: linger 2s }
   .confetti > g { animation: burst 2s cubic-bezier(0.1, 0.8, 0.3, 1) }
   .celebrating .mesh { animation: stretch 0.5s }

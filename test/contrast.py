@@ -33,7 +33,7 @@ def show(tab, mode, play, labels):
     tab.visit(f"/?play={play}")
     for label in labels:
         tab.wait_until(f"button('{label}')")
-        tab.run(f"button('{label}').click()")
+        tab.press_buttons(label)
     tab.wait_until("button('Dismiss')")
 
 

@@ -43,16 +43,11 @@ def keys_of(keyboard):
     return zip(PLACES, KEYBOARDS[keyboard].replace(" ", ""), strict=True)
 
 
-def click(tab, *labels):
-    """This is far quicker than the mouse."""
-    tab.run(f"{list(labels)}.forEach(label => button(label).click())")
-
-
 def effect_of(tab, step):
     """What the page says after a step, both before a look and after one."""
     said = []
     for before in [["Restart"], ["Restart", "Look up"]]:
-        click(tab, *before)
+        tab.press_buttons(*before)
         step()
         said.append(tab.text(".coach, .play-by-play"))
     return said
@@ -60,7 +55,7 @@ def effect_of(tab, step):
 
 def press_every_key_of_every_keyboard(tab):
     tab.visit("/?play=3")
-    effects = {place: effect_of(tab, lambda: click(tab, label)) for place, label in BUTTONS.items()}
+    effects = {place: effect_of(tab, lambda: tab.press_buttons(label)) for place, label in BUTTONS.items()}
     nothing = effect_of(tab, lambda: None)
     assert len({tuple(effect) for effect in [nothing, *effects.values()]}) == len(BUTTONS) + 1
 
@@ -92,11 +87,11 @@ def undo_one_pass_and_restart_them_all(tab):
     for place, typed, left in [("KeyR", "p", 4), ("Backspace", "Backspace", 3),
                                ("CapsLock", "Backspace", 3)]:
         for look, throw in [("right", "up-left"), ("left", "down-right")]:
-            click(tab, f"Look {look}", f"Pass {throw}")
+            tab.press_buttons(f"Look {look}", f"Pass {throw}")
             tab.wait_until("document.querySelector('.stage.aiming')")
         tab.press(place, typed)
         assert tab.text(".clock") == f"{left} passes left", (place, tab.text(".clock"))
-        click(tab, "Restart")
+        tab.press_buttons("Restart")
 
 
 def win_on_a_french_keyboard(tab):

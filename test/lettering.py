@@ -47,14 +47,6 @@ def check_masthead(tab, case):
     assert tab.run("document.documentElement.scrollWidth") <= width, ("It scrolls sideways", case)
 
 
-def show_the_title_whole_on_a_phone(tab):
-    tab.visit("/?play=7")
-    for case in [(width, 553, size, font)
-                 for width in [360, 320, 412] for size in [16, 20] for font in FONTS[:2]]:
-        set_device(tab, *case)
-        check_masthead(tab, case)
-
-
 # Each screen is a play, the buttons to press in it, and something that then shows.
 SCREENS = [
     ("7", [], "h1"),
@@ -68,7 +60,8 @@ SCREENS = [
 ]
 
 # These straddle the changes of layout at both font sizes. A short window narrows the masthead.
-WINDOWS = [(width, 553) for width in [320, 344, 375, 412, 480, 544, 545, 640, 681, 800, 801, 1001]]
+WINDOWS = [(width, 553)
+           for width in [320, 344, 360, 375, 412, 480, 544, 545, 640, 681, 800, 801, 1001]]
 WINDOWS += [(568, 270), (801, 260), (1001, 260), (1280, 800)]
 DEVICES = [(*window, size, font) for size in [16, 18, 20] for font in FONTS for window in WINDOWS]
 
@@ -86,7 +79,7 @@ def show_all_lettering_whole(tab):
         tab.visit(f"/?play={play}")
         for label in labels:
             tab.wait_until(f"button('{label}') && document.querySelector('.aiming')")
-            tab.run(f"button('{label}').click()")
+            tab.press_buttons(label)
         tab.wait_until(f"document.querySelector('{shown}')")
         for case in DEVICES:
             set_device(tab, *case)
@@ -110,6 +103,5 @@ with open_tab() as tab:
     # Then a banner has landed as soon as it shows.
     tab.send("Emulation.setEmulatedMedia",
              features=[{"name": "prefers-reduced-motion", "value": "reduce"}])
-    show_the_title_whole_on_a_phone(tab)
     show_all_lettering_whole(tab)
     keep_the_title_clear_of_its_buttons(tab)

@@ -77,8 +77,7 @@ def slide_one_finger_while_zoomed(tab):
 
 def zoom_from_a_player_on_the_whiteboard(tab):
     tab.visit("/?play=4")
-    for label in ["Playbook", "Draw up a play", "Copy this play"]:
-        tab.run(f"button('{label}').click()")
+    tab.press_buttons("Playbook", "Draw up a play", "Copy this play")
     time.sleep(0.4)
     players = "[...document.querySelectorAll('.squares .taken')].map(it => it.ariaLabel)"
     before = tab.run(players)
@@ -90,8 +89,7 @@ def zoom_from_a_player_on_the_whiteboard(tab):
 def ask_about_a_play_while_zoomed(tab):
     """The page mustn't slide to show the question, or Remove could come under the finger."""
     tab.visit("/?play=own-H3sr-E6tr-E6")
-    for label in ["Look down", "Pass up-right", "Playbook"]:
-        tab.run(f"button('{label}').click()")
+    tab.press_buttons("Look down", "Pass up-right", "Playbook")
     the_bin = "document.querySelector('.drawn li > button')"
     tab.wait_until(the_bin)
     time.sleep(0.4)

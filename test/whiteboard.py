@@ -6,15 +6,10 @@ speed.
 """
 import os, time
 from support.chromium import open_tab
+from support.drawings import HEAVIEST
 
 # The site is served from inside a folder.
 os.environ["SITE"], FOLDER = os.path.split(os.path.abspath(os.environ["SITE"]))
-
-# A search for the drawings that give the solver most to do found these.
-HEAVIEST = {
-    "own-A1tr-B1tv-C1dr-D1dv-A2tv-B2tv-C2sv-A3dr-A4ds-B4dv-A1": "Par 4, with 117 ways to make it.",
-    "own-A1tv-B1tv-C1dv-A2tv-B2tv-C2dv-A3dv-B3dv-G6sr-G7dr-A1": "Par 4, with 14 ways to make it.",
-}
 
 CLIPBOARD = """
 navigator.clipboard.writeText = text => new Promise((resolve, reject) => {
@@ -24,42 +19,35 @@ document.execCommand = () => false
 """
 
 
-def press(tab, label):
-    """The game behind the whiteboard has an Undo too."""
-    tab.run(f"""[...document.querySelectorAll("dialog button")]
-      .find(it => (it.ariaLabel ?? it.textContent) == "{label}").click()""")
-
-
 def open_whiteboard(tab, query):
     tab.visit(f"/{FOLDER}/{query}")
-    tab.run("button('Playbook').click()")
-    press(tab, "Draw up a play")
+    tab.press_buttons("Playbook", "Draw up a play")
 
 
 def copy_the_whole_address_or_show_it(tab):
     open_whiteboard(tab, "?from=mail&play=1#top")
     link = f"{tab.origin}/{FOLDER}/?play=own-C3dr-H3sr-C4tr-F5dr-E6tr-E6"
     tab.run(CLIPBOARD)
-    press(tab, "Copy this play")
-    press(tab, "Copy link")
+    tab.press_buttons("Copy this play")
+    tab.press_buttons("Copy link")
     assert tab.run("asked.text") == link and "copied" not in tab.text(".advice")
     tab.run("asked.allow()")
     assert tab.text(".advice").startswith("Link copied.")
 
-    press(tab, "Copy link")
+    tab.press_buttons("Copy link")
     tab.run("asked.refuse()")
     tab.wait_until("document.querySelector('.advice textarea:focus')")
     assert tab.run("getSelection().toString()") == link
     assert "wouldn't copy" in tab.text(".advice [role=status]")
 
     # The link goes with its drawing, even if the refusal comes late.
-    press(tab, "Copy link")
-    press(tab, "Clear")
+    tab.press_buttons("Copy link")
+    tab.press_buttons("Clear")
     tab.run("asked.refuse()")
     assert tab.run("document.querySelector('.advice textarea')") is None
 
-    press(tab, "Undo")
-    press(tab, "Play it")
+    tab.press_buttons("Undo")
+    tab.press_buttons("Play it")
     assert tab.run("location.href") == link
 
 
@@ -73,7 +61,7 @@ def leave_the_game_alone_when_nothing_has_the_focus(tab):
 
 def draw_on_a_french_keyboard(tab):
     open_whiteboard(tab, "?play=1")
-    press(tab, "Clear")
+    tab.press_buttons("Clear")
     for place, typed in [("Digit2", "é"), ("Digit6", "-"), ("Digit7", "è")]:
         tab.press(place, typed)
     chosen = tab.run("document.activeElement.ariaLabel")
@@ -83,30 +71,29 @@ def draw_on_a_french_keyboard(tab):
 def say_the_same_verdict_again(tab):
     """A screen reader speaks when something is added to a status."""
     open_whiteboard(tab, "?play=1")
-    press(tab, "Clear")
+    tab.press_buttons("Clear")
     tab.run("""window.added = []
       new MutationObserver(changes => added.push(...changes.flatMap(it => [...it.addedNodes])))
         .observe(document.querySelector(".verdict"), { childList: true })""")
     for label in ["Defender", "Defender", "Veteran"]:
-        press(tab, label)
+        tab.press_buttons(label)
     assert tab.run("added.map(it => it.textContent)") == ["Add a shooter."] * 2
 
 
 def fit_a_small_window_that_has_scroll_bars(tab):
-    tab.send("Emulation.setDeviceMetricsOverride",
-             width=375, height=553, deviceScaleFactor=1, mobile=False)
+    tab.resize(375, 553)
     open_whiteboard(tab, "?play=24")
     box = tab.run("document.querySelector('.easel').getBoundingClientRect().toJSON()")
     assert box["right"] <= tab.run("document.documentElement.clientWidth") and box["bottom"] <= 553
 
 
 def judge_the_heaviest_drawings(tab):
-    for link, verdict in HEAVIEST.items():
-        open_whiteboard(tab, f"?play={link}")
+    for spelling, verdict in HEAVIEST.items():
+        open_whiteboard(tab, f"?play={spelling}")
         began = time.monotonic()
-        press(tab, "Copy this play")
+        tab.press_buttons("Copy this play")
         assert tab.text(".verdict") == verdict, tab.text(".verdict")
-        print(f"{link} took {time.monotonic() - began:.2f} s")
+        print(f"{spelling} took {time.monotonic() - began:.2f} s")
 
 
 with open_tab() as tab:

@@ -2,10 +2,12 @@
 import contextlib, functools, http.server, json, os, shutil, subprocess, sys, tempfile
 import threading, time
 
-# Finds a button by its label.
-BUTTON = """
+# Finds or presses a button by its label. If two share one, as the game's Undo and the whiteboard's
+# do, this takes the dialog's, which comes later in the page.
+BUTTONS = """
 window.button = label => [...document.querySelectorAll("button")]
-  .find(it => (it.ariaLabel ?? it.textContent) == label)
+  .findLast(it => (it.ariaLabel ?? it.textContent) == label)
+window.pressButton = label => button(label).click()
 """
 
 
@@ -23,9 +25,8 @@ class Tab:
         target = self.send("Target.createTarget", url="about:blank")
         self.session = self.send("Target.attachToTarget", **target, flatten=True)
         self.send("Page.enable")
-        self.add_to_each_page(BUTTON)
-        self.send("Emulation.setDeviceMetricsOverride",
-                  width=1280, height=800, deviceScaleFactor=1, mobile=False)
+        self.add_to_each_page(BUTTONS)
+        self.resize(1280, 800)
 
     def send(self, method, **params):
         self.last_id += 1
@@ -40,9 +41,12 @@ class Tab:
                 assert "error" not in reply, (method, reply)
                 return reply["result"]
 
-    def become_phone(self, width, height):
+    def resize(self, width, height, is_phone=False):
         self.send("Emulation.setDeviceMetricsOverride",
-                  width=width, height=height, deviceScaleFactor=1, mobile=True)
+                  width=width, height=height, deviceScaleFactor=1, mobile=is_phone)
+
+    def become_phone(self, width, height):
+        self.resize(width, height, is_phone=True)
         self.send("Emulation.setTouchEmulationEnabled", enabled=True, maxTouchPoints=5)
 
     def add_to_each_page(self, script):
@@ -72,6 +76,11 @@ class Tab:
     def middle_of(self, element):
         box = self.run(f"{element}.getBoundingClientRect().toJSON()")
         return {"x": box["x"] + box["width"] / 2, "y": box["y"] + box["height"] / 2}
+
+    def press_buttons(self, *labels):
+        """This is far quicker than the mouse, but the page doesn't take it for a person's press."""
+        for label in labels:
+            self.run(f"pressButton({json.dumps(label)})")
 
     def click(self, element):
         """`element` is a script that finds it, such as button('Hint')."""

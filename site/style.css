@@ -22,6 +22,22 @@
   --look: #ffd84a;
   --throw: #ff8a33;
   --open: #35dd8b;
+  --bright-red: #ff5468;
+  --wood: #f0cb96;
+  --ball: #f57c1f;
+  --flight: #f25c05;
+
+  /* The black of the clock and the verdict, and two veils of it for the page behind a dialog. */
+  --black: #05060d;
+  --veil: #05060dc0;
+  --thin-veil: #05060d60;
+
+  /* The picture's width over its height, as picture/arena.stet draws it, and as it is on a small
+     whiteboard, which crops it at the rim. */
+  --picture-shape: 960 / 850;
+  --cropped-shape: 960 / 780;
+
   --radius: 10px;
+  --panel-radius: 14px;
   --font-heading: "Avenir Next Condensed", "Roboto Condensed", "Arial Narrow", "Liberation Sans Narrow", sans-serif;
 }

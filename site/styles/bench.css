@@ -5,7 +5,7 @@
   align-items: center;
   gap: 0.6rem 0.75rem;
   padding: 0.9rem 1rem;
-  border-radius: 14px;
+  border-radius: var(--panel-radius);
   background: var(--panel);
 }
 
@@ -21,13 +21,13 @@
   border: 2px solid var(--edge);
   border-radius: 8px;
   color: var(--look);
-  background: #05060d;
+  background: var(--black);
   text-align: center;
 }
 
 .clock strong { font: 700 2.4rem/1 ui-monospace, monospace; text-shadow: 0 0 14px currentColor }
 .clock span { color: var(--dim); font-size: 0.7rem }
-.clock.low { color: #ff5468 }
+.clock.low { color: var(--bright-red) }
 
 /* The coach and the controls. */
 .bench { display: flex; flex-direction: column; gap: 0.75rem }
@@ -83,7 +83,7 @@
 /* A card is as tall as the pads, so that nothing moves when it takes their place. */
 .pads, .result, .turnover { min-height: 11.75rem }
 .result { display: grid; grid-template-rows: 1fr auto; gap: 0.5rem }
-.result ul { display: flex; margin: 0; padding: 0; border-radius: 14px; background: var(--panel) }
+.result ul { display: flex; margin: 0; padding: 0; border-radius: var(--panel-radius); background: var(--panel) }
 .result li { flex: 1; display: grid; place-content: center; justify-items: center; gap: 0.3rem; margin: 0; color: var(--dim); font-size: 0.85rem }
 .result li svg { width: 3.2rem; height: 3.2rem; stroke-width: 1.2 }
 .result .earned { color: var(--look); font-weight: 600 }
@@ -91,8 +91,8 @@
 .result > div { container-type: inline-size; display: flex; gap: 0.5rem }
 .result button { flex: 1; padding-inline: 0.25rem }
 .result button, .turnover button { min-height: 2.75rem }
-.turnover { display: grid; place-content: center; gap: 0.75rem; border-radius: 14px; background: var(--panel); text-align: center }
-.turnover p { margin: 0; color: #ff5468; font: italic 800 2.2rem/1 var(--font-heading); text-transform: uppercase }
+.turnover { display: grid; place-content: center; gap: 0.75rem; border-radius: var(--panel-radius); background: var(--panel); text-align: center }
+.turnover p { margin: 0; color: var(--bright-red); font: italic 800 2.2rem/1 var(--font-heading); text-transform: uppercase }
 
 /* Three buttons stay in one row, since a second wouldn't fit under the court on a phone. */
 .result > div:has(> :nth-child(3)) button { font-size: 0.875rem }

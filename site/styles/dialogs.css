@@ -1,5 +1,5 @@
 .app dialog { border: 1px solid var(--edge); color: var(--chalk); background: var(--panel) }
-.app dialog::backdrop { background: #05060dc0 }
+.app dialog::backdrop { background: var(--veil) }
 .app dialog header { display: flex; align-items: center; justify-content: space-between }
 .app dialog :is(h2, h3) { margin: 0; font: 800 1.1rem var(--font-heading); text-transform: uppercase }
 .app dialog h2 { color: var(--look); font-size: 1.6rem }
@@ -18,9 +18,9 @@
 .tile > svg path { fill: none; stroke: #3a4170; stroke-width: 10 }
 .tile .teammate { fill: #5b94ff }
 .tile .shooter { fill: var(--look) }
-.tile .defender { fill: #ff5468 }
+.tile .defender { fill: var(--bright-red) }
 .holder circle { fill: none; stroke: var(--chalk); stroke-width: 14 }
-.holder circle + circle { fill: #f57c1f; stroke: var(--night); stroke-width: 8 }
+.holder circle + circle { fill: var(--ball); stroke: var(--night); stroke-width: 8 }
 .total { margin: 0 0.75rem 0 auto; color: var(--dim); font-weight: 600 }
 .stars { position: absolute; top: -0.3rem; right: -0.2rem; padding: 0 0.35rem; border-radius: 1rem; color: var(--ink); background: var(--look) }
 .drawn { outline: none }
@@ -30,13 +30,13 @@
 .drawn .tile > svg { margin-bottom: 0 }
 .drawn li > .tile > svg + span { line-height: 2.25rem }
 .drawn li > button { position: absolute; right: 0; bottom: 0; width: 2.25rem; height: 2.25rem; color: var(--dim) }
-.drawn li:has(.removal) > :is(.tile, button) { color: #ff5468 }
+.drawn li:has(.removal) > :is(.tile, button) { color: var(--bright-red) }
 .drawn li:has(.removal) > .tile { border-radius: 8px; outline: 3px solid; outline-offset: 2px }
 
 /* The question before a play is removed. */
 .app .removal { display: grid; grid-template: minmax(0, 1fr) / minmax(0, 26rem); place-content: center; max-width: none; max-height: none; margin: 0; padding: 0.5rem; border: 0; background: none; box-shadow: none; transform-origin: 0 0; animation: none }
-.app .removal::backdrop { background: #05060d60 }
-.removal > div:not([popover]) { align-self: center; display: flex; flex-direction: column; gap: 0.6rem; max-height: 100%; margin: 0; padding: 0.75rem; overflow: auto; border: 1px solid #ff5468; border-radius: 14px; background: var(--panel) }
+.app .removal::backdrop { background: var(--thin-veil) }
+.removal > div:not([popover]) { align-self: center; display: flex; flex-direction: column; gap: 0.6rem; max-height: 100%; margin: 0; padding: 0.75rem; overflow: auto; border: 1px solid var(--bright-red); border-radius: var(--panel-radius); background: var(--panel) }
 .app .removal h2 { font: 700 1rem/1.25 var(--font-sans); text-transform: none }
 #removal-play { display: grid; grid-template-columns: 5.5rem 1fr; gap: 0.75rem; padding: 0.3rem 0.3rem 0 0; overflow: auto }
 #removal-play p { margin: 0; font-size: 0.82rem; line-height: 1.3 }

@@ -1,5 +1,5 @@
 /* What's drawn over the court as a play unfolds. */
-.trail { fill: none; stroke: #f25c05; stroke-width: 9; stroke-linecap: round; stroke-linejoin: round; opacity: 0.6 }
+.trail { fill: none; stroke: var(--flight); stroke-width: 9; stroke-linecap: round; stroke-linejoin: round; opacity: 0.6 }
 
 .banner, .replay-tag {
   position: absolute;

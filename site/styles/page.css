@@ -8,8 +8,8 @@ body { margin: 0; background: var(--night) }
 
   /* The court is as large as the window's height allows. It leaves room for the legend if it can,
      and always for the masthead. */
-  --court-limit: calc((100svh - 4rem) * 960 / 850);
-  --court-width: min(clamp(26rem, (100dvh - 8.75rem) * 960 / 850, 62rem), var(--court-limit));
+  --court-limit: calc((100svh - 4rem) * var(--picture-shape));
+  --court-width: min(clamp(26rem, (100dvh - 8.75rem) * var(--picture-shape), 62rem), var(--court-limit));
   --side-width: min(21rem, 48vw);
   --gutters: 3.5rem;
 }
@@ -46,7 +46,7 @@ body { margin: 0; background: var(--night) }
   gap: 0.75rem 1.5rem;
 }
 
-.stage { container-type: inline-size; overflow: hidden; border-radius: 14px }
+.stage { container-type: inline-size; overflow: hidden; border-radius: var(--panel-radius) }
 .stage > svg { display: block; width: 100%; user-select: none }
 .stage.aiming > svg { cursor: crosshair; touch-action: pinch-zoom }
 

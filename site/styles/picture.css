@@ -8,7 +8,7 @@
 .shirt-2 .shirt { fill: var(--look) }
 .shirt-3 .shirt { fill: #d9dcf0 }
 .apron { fill: var(--apron) }
-.wood { fill: #f0cb96 }
+.wood { fill: var(--wood) }
 .dark-wood { fill: #e4b678 }
 .seam { fill: none; stroke: #a8743426 }
 .paint { fill: #c9702a; opacity: 0.25 }
@@ -43,8 +43,8 @@
 .eye { fill: #fff; stroke: var(--ink); stroke-width: 1.2 }
 .mouth { fill: none; stroke: var(--ink); stroke-width: 2.4 }
 .face, .pupils { transition: translate 0.12s }
-.portrait { flex: none; padding: 2px; border-radius: 8px; background: #f0cb96 }
-.ball circle { fill: #f57c1f; stroke: #3a1a08; stroke-width: 2.5 }
+.portrait { flex: none; padding: 2px; border-radius: 8px; background: var(--wood) }
+.ball circle { fill: var(--ball); stroke: #3a1a08; stroke-width: 2.5 }
 .ball path { fill: none; stroke: #3a1a08; stroke-width: 1.8 }
 
 /* The coach's chalk. */
@@ -59,7 +59,7 @@
 .blocked { fill: var(--ink); stroke: #fff; stroke-width: 2.5 }
 .landing circle { fill: var(--team); stroke: #fff; stroke-width: 3 }
 .lane { stroke: #5c2a06; stroke-width: 6; stroke-linecap: round; stroke-dasharray: 0 18; opacity: 0.6 }
-.lane.pointed { stroke: #f25c05; stroke-width: 11; stroke-dasharray: 16 20; opacity: 1 }
+.lane.pointed { stroke: var(--flight); stroke-width: 11; stroke-dasharray: 16 20; opacity: 1 }
 
 @media (prefers-reduced-motion: no-preference) {
   .lane.pointed { animation: march 0.5s linear infinite }

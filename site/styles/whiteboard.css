@@ -4,7 +4,7 @@
   --padding: 1rem;
   --court-height: calc(100svh - 2 * (var(--margin) + var(--padding)) - 2px);
   --tray-width: min(21rem, 38vw);
-  width: calc(min(var(--court-height) * 960 / 850, 54rem) + var(--tray-width) + 3 * var(--padding));
+  width: calc(min(var(--court-height) * var(--picture-shape), 54rem) + var(--tray-width) + 3 * var(--padding));
   max-width: calc(100vw - 2 * var(--margin));
   max-height: calc(100svh - 2 * var(--margin));
   padding: var(--padding);
@@ -36,7 +36,7 @@
   user-select: none;
 }
 
-.sketch > svg { display: block; width: 100%; aspect-ratio: 960 / 850 }
+.sketch > svg { display: block; width: 100%; aspect-ratio: var(--picture-shape) }
 
 /* The picture is 960 across, and the floor is 30 in from its sides and its foot. */
 .squares { position: absolute; inset: auto 3.125cqw 3.125cqw; display: grid; aspect-ratio: 9 / 7 }
@@ -62,7 +62,7 @@
   border: 2px solid var(--edge);
   border-radius: 8px;
   color: var(--look);
-  background: #05060d;
+  background: var(--black);
   font-size: 1.15rem;
   font-weight: 700;
   line-height: 1.2;
@@ -96,7 +96,7 @@
 /* On a narrow or a short screen, it fills the window, and the picture stops at the rim. */
 @media (max-width: 50rem), (max-height: 36rem) {
   .app .whiteboard { --margin: 0px; --padding: 0.5rem; --tray-width: var(--side-width); width: 100vw; height: 100dvh; max-height: none; border: 0; border-radius: 0 }
-  .easel { grid-template-columns: minmax(0, calc(var(--court-height) * 960 / 780)) var(--tray-width); justify-content: center; gap: 0.25rem var(--padding) }
+  .easel { grid-template-columns: minmax(0, calc(var(--court-height) * var(--cropped-shape))) var(--tray-width); justify-content: center; gap: 0.25rem var(--padding) }
   .app .easel > header { container-type: inline-size; flex-wrap: nowrap }
 
   /* The title fits beside the buttons even in a wide font, when it's nearly 8em long. */
@@ -104,7 +104,7 @@
   .edits { order: 0; flex: 1 0 auto; justify-content: end; gap: 0.25rem }
   .edits button { flex: none; min-height: 2.25rem; font-size: 0.8rem }
   .edits svg, .outcome svg, .tray kbd, .key-guide, .sketch :is(.tier, .backboard) { display: none }
-  .sketch > svg { aspect-ratio: 960 / 780 }
+  .sketch > svg { aspect-ratio: var(--cropped-shape) }
   .sketch .stands { fill: var(--apron) }
   .outcome { grid-template-columns: 1fr auto auto; gap: 0.25rem }
   .outcome button { height: auto; padding-inline: 0.5rem; font-size: 0.85rem }
@@ -127,7 +127,7 @@
    the verdict. */
 @media (max-width: 34rem), (max-width: 50rem) and (max-aspect-ratio: 5 / 4) {
   .easel { grid-template: none / minmax(0, 40rem) }
-  .sketch { position: relative; grid-area: auto; justify-self: center; width: min(100%, max(22.5rem, (100svh - 16.25rem) * 960 / 780), (100svh - 6.5rem) * 960 / 780) }
+  .sketch { position: relative; grid-area: auto; justify-self: center; width: min(100%, max(22.5rem, (100svh - 16.25rem) * var(--cropped-shape)), (100svh - 6.5rem) * var(--cropped-shape)) }
 
   @media (max-aspect-ratio: 10 / 17) and (min-height: 40rem), (min-height: 54rem) {
     .easel, .tray, .tray > div { gap: 0.5rem }

@@ -12,6 +12,7 @@
 :root {
   --night: #0e1122;
   --panel: #1a1e36;
+  --button: #252a4a;
   --edge: #30365a;
   --apron: #1d2a63;
   --ink: #191423;

@@ -35,13 +35,13 @@ pub view Bench() {
       <TurnoverCard/>
     }
     <div class="tools">
-      <button disabled={not game.can_undo} on.click={game.undo()}>
+      <button class="ordinary" disabled={not game.can_undo} on.click={game.undo()}>
         <Icon name={icons.undo_2}/>"Undo"
       </button>
-      <button disabled={not game.can_undo} on.click={game.rewind_to(0)}>
+      <button class="ordinary" disabled={not game.can_undo} on.click={game.rewind_to(0)}>
         <Icon name={icons.rotate_ccw}/>"Restart"
       </button>
-      <button disabled={not game.can_hint} on.click={game.ask_for_hint()}>
+      <button class="ordinary" disabled={not game.can_hint} on.click={game.ask_for_hint()}>
         <Icon name={icons.lightbulb}/>"Hint"
       </button>
     </div>

@@ -26,10 +26,11 @@ pub view Chooser(on.draw, on.close) {
         <Icon name={icons.x}/>
       </button>
     </header>
-    <div class="pickup">
+    <div class="invitation">
       <p><strong>"Pickup game."</strong>" A new five-on-five play, every time."</p>
       for level in Level.all {
         <button
+          class="ordinary"
           on.click={
             navigation.deal(level)
             on.close()
@@ -39,9 +40,11 @@ pub view Chooser(on.draw, on.close) {
         </button>
       }
     </div>
-    <div class="pickup">
+    <div class="invitation">
       <p><strong>"Whiteboard."</strong>" Make your own play, and send it to a friend."</p>
-      <button on.click={on.draw()}><Icon name={icons.pencil}/>"Draw up a play"</button>
+      <button class="ordinary" on.click={on.draw()}>
+        <Icon name={icons.pencil}/>"Draw up a play"
+      </button>
     </div>
     <DrawnPlays on.open={on.close()}/>
     for i, chapter in playbook.chapters key i {

@@ -27,13 +27,19 @@ pub view Easel(on.close) {
       <header>
         <h2>"Whiteboard"</h2>
         <div class="edits">
-          <button aria-disabled={not whiteboard.can_undo} on.click={whiteboard.take_back()}>
+          <button
+            class="ordinary"
+            aria-disabled={not whiteboard.can_undo}
+            on.click={whiteboard.take_back()}
+          >
             <Icon name={icons.undo_2}/>"Undo"
           </button>
-          <button on.click={whiteboard.copy_play(game.entry.play.start)}>
+          <button class="ordinary" on.click={whiteboard.copy_play(game.entry.play.start)}>
             <Icon name={icons.copy_plus}/>"Copy this play"
           </button>
-          <button on.click={whiteboard.clear()}><Icon name={icons.trash_2}/>"Clear"</button>
+          <button class="ordinary" on.click={whiteboard.clear()}>
+            <Icon name={icons.trash_2}/>"Clear"
+          </button>
         </div>
         <button class="ghost icon" aria-label="Close" on.click={on.close()}>
           <Icon name={icons.x}/>
@@ -66,7 +72,11 @@ view Outcome(verdict: Verdict, on.play) {
     >
       <Icon name={icons.play}/>"Play it"
     </button>
-    <button aria-disabled={@drawn is none} on.click={whiteboard.copy_link(@drawn else return)}>
+    <button
+      class="ordinary"
+      aria-disabled={@drawn is none}
+      on.click={whiteboard.copy_link(@drawn else return)}
+    >
       <Icon name={icons.link}/>"Copy link"
     </button>
   </div>
@@ -169,6 +179,7 @@ view ToolButton(tool: Tool, children: view(), ...button) {
   live shortcut = drawing_keys.key_for(tool)
 
   <button
+    class="ordinary"
     aria-label={label(tool)}
     aria-keyshortcuts={@shortcut}
     on.click={drawing_keys.apply(tool)}

@@ -51,7 +51,7 @@ pub view Question(bin_id: Str, children: view(), on.keep, on.remove) {
       <h2 id="removal-title">"Remove this play and its stars?"</h2>
       <div id="removal-play">children()</div>
       <footer>
-        <button autofocus on.click={on.keep()}>"Keep"</button>
+        <button class="ordinary" autofocus on.click={on.keep()}>"Keep"</button>
         <button class="danger" on.click={on.remove()}>"Remove"</button>
       </footer>
     </div>

@@ -21,6 +21,7 @@ pub view ResultCard(result: Result) {
     </ul>
     <div>
       <button
+        class="ordinary"
         on.click={
           game.replay()
           stage.bring_into_sight()
@@ -29,7 +30,7 @@ pub view ResultCard(result: Result) {
         <Icon name={icons.clapperboard}/>"Run it back"
       </button>
       if @rematch is some(rematch) {
-        <button on.click={router.push(rematch.address())}>
+        <button class="ordinary" on.click={router.push(rematch.address())}>
           <Icon name={icons.swords}/>"Rematch"
         </button>
       }

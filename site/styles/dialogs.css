@@ -7,9 +7,9 @@
 /* The playbook. */
 .chooser { width: 54rem; max-width: calc(100vw - 1rem) }
 .app .chooser h3 { margin-top: 0.9rem; color: var(--dim) }
-.pickup { display: flex; flex-wrap: wrap; align-items: center; gap: 0.5rem; margin-top: 0.5rem }
-.pickup p { flex: 1 1 18rem; margin: 0; color: var(--dim) }
-.pickup strong { color: var(--chalk) }
+.invitation { display: flex; flex-wrap: wrap; align-items: center; gap: 0.5rem; margin-top: 0.5rem }
+.invitation p { flex: 1 1 18rem; margin: 0; color: var(--dim) }
+.invitation strong { color: var(--chalk) }
 .tiles { display: grid; grid-template-columns: repeat(6, minmax(0, 1fr)); gap: 0.6rem; margin-top: 0.35rem }
 .tile { position: relative; color: inherit; font-size: 0.78rem; line-height: 1.25; text-decoration: none }
 .tile > svg { display: block; width: 100%; margin-bottom: 0.25rem; border-radius: 8px; background: var(--night) }
@@ -53,4 +53,4 @@
 .help { width: 40rem; max-width: calc(100vw - 1rem) }
 .help strong, .help li::marker { color: var(--look) }
 .help ol li { margin-bottom: 0.5rem }
-.help .legend { display: grid; grid-template-columns: var(--legend-columns); margin: 1rem 0 }
+.help .legend { margin: 1rem 0 }

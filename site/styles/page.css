@@ -32,12 +32,14 @@ body { margin: 0; background: var(--night) }
   text-wrap: balance;
 }
 
-/* Stet's notices are a popover that moves into any open dialog, and has colors of its own. */
-.app button:not(.primary, .danger, .ghost, .plain, .pad *, [popover] *) { border: 1px solid var(--edge); background: #252a4a }
-.app button:not(.primary, .danger, .plain, .pad *, [popover] *, :disabled):hover { background: var(--edge) }
+.masthead h1 span { color: var(--look) }
 .masthead button { flex: none }
 .masthead button[aria-pressed] { color: inherit; background: none }
-.masthead h1 span { color: var(--look) }
+
+/* A button has to ask for the game's ordinary look, so that one of Stet's own, such as a notice's
+   Dismiss, keeps its colors. */
+.ordinary { border: 1px solid var(--edge); background: var(--button) }
+:is(.ordinary, .ghost):enabled:hover { background: var(--edge) }
 
 .app > main {
   display: grid;
@@ -46,23 +48,34 @@ body { margin: 0; background: var(--night) }
   gap: 0.75rem 1.5rem;
 }
 
-.stage { container-type: inline-size; overflow: hidden; border-radius: var(--panel-radius) }
+/* It's sticky so that in a short window, the court stays in sight while the bench scrolls past it. */
+.stage {
+  position: sticky;
+  top: 0;
+  grid-area: 1 / 1 / 3 / 2;
+  align-self: start;
+  container-type: inline-size;
+  overflow: hidden;
+  border-radius: var(--panel-radius);
+}
+
 .stage > svg { display: block; width: 100%; user-select: none }
 .stage.aiming > svg { cursor: crosshair; touch-action: pinch-zoom }
 
-/* In a short window, the court stays in sight while the bench scrolls past it. */
-.stage { position: sticky; top: 0; grid-area: 1 / 1 / 3 / 2; align-self: start }
-
+/* The legend is in two columns, or in one if they'd be too narrow for its words. */
 .legend {
-  /* Where it isn't in a row, it's in two columns, or one if they'd be too narrow for its words. */
-  --legend-columns: repeat(auto-fit, minmax(max(8.5rem, 40%), 1fr));
   grid-column: 1 / -1;
-  display: flex;
-  flex-wrap: wrap;
+  display: grid;
+  grid-template-columns: repeat(auto-fit, minmax(max(8.5rem, 40%), 1fr));
   justify-content: space-between;
   gap: 0.5rem 1rem;
   margin: 0;
   padding: 0;
+}
+
+/* Under the court, it's in a row if the screen is wider than those of phone.css. */
+@media (width > 50rem) {
+  main > .legend { display: flex; flex-wrap: wrap }
 }
 
 .legend li { display: flex; align-items: center; gap: 0.5rem; margin: 0 }

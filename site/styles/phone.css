@@ -20,7 +20,6 @@
   .pad button { height: 2.6rem }
   .tools button { padding-inline: 0.25rem }
   .pads, .result, .turnover { min-height: 10.5rem }
-  .legend { display: grid; grid-template-columns: var(--legend-columns) }
   .tiles { grid-template-columns: repeat(3, minmax(0, 1fr)) }
 }
 
